@@ -1,0 +1,15 @@
+# Notes
+
+## Open questions
+- **What is "yield"?** Here it's the wanted product that leaves the pellet, in mol per m³ of pellet per second. The share of the used reactant that leaves as product is shown beside it, as selectivity.
+- **Which state's yield ranks a placement, where there are several?** Here it's the lowest at each gas temperature, averaged over the operating range. The report says so, and shows the highest too.
+- **What varies over the operating range?** Here it's the gas temperature alone.
+- **Which reactions?** Here they're first order: reactant to product, and optionally reactant to waste and product to waste. The gas outside holds no product.
+
+## Rules that must always hold
+1. Every placement uses exactly my number of metal portions.
+2. I see every state that was found at a condition, from the coolest peak to the hottest.
+3. A placement is rejected if any state found in my operating range overheats the pellet, and a rejected placement is never chosen.
+4. No safe placement that was compared yields more than the chosen one.
+5. A hot state isn't missed because the curve only reaches it by way of temperatures outside my range.
+6. Every state that I'm shown balances reaction with diffusion and conduction. If the curve can't be followed, I'm told, and that placement isn't called safe.
