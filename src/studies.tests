@@ -1,0 +1,30 @@
+import ./samples { oxidation_json }
+
+fn complaint(written: Str, replacement: Str) -> Text {
+  _ = parse(oxidation_json.replace(written, replacement)) catch e { return "{e}" }
+  "accepted"
+}
+
+test "the example is read" {
+  study = parse(oxidation_json)
+  expect study.pellet.shape == :sphere
+  expect study.reactions.side is none
+  expect study.metal == Metal { portions: 12, layers: 6, max_per_layer: 6 }
+}
+
+test "a number that makes no physical sense is refused by name" {
+  radius = each("0", "-3", "1e999", `"NaN"`)
+  expect complaint(`"radius_mm": 3`, "\"radius_mm\": {radius}").contains("pellet.radius_mm")
+  expect complaint(`"portions": 12`, `"portions": 0`).contains("metal.portions")
+  expect complaint(`"portions": 12`, `"portions": 1.5`).contains("metal.portions")
+  expect complaint(": 200", ": 1e999").contains("main.heat_kj_per_mol")
+}
+
+test "the operating range may be one temperature, but can't be backward" {
+  expect complaint("470", "520") == "accepted"
+  expect complaint("470", "521").contains("low_temperature_k is above high_temperature_k")
+}
+
+test "a misspelled section isn't silently left out" {
+  expect complaint(`"film"`, `"flim"`).contains("flim")
+}
