@@ -46,6 +46,9 @@ pub data Reactions {
 
 // The metal budget, and the layers of equal volume that it can be shared among.
 pub data Metal { portions: Count, layers: Count, max_per_layer: Count? = none }
+  where portions.ceil_div(layers) <= (max_per_layer else portions), "the layers can't hold it all"
+
+pub fn Metal.layer_capacity(self) -> Count { @max_per_layer else @portions }
 
 pub data Study { pellet: Pellet, film: Film? = none, gas: Gas, reactions: Reactions, metal: Metal }
 

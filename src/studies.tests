@@ -28,3 +28,8 @@ test "the operating range may be one temperature, but can't be backward" {
 test "a misspelled section isn't silently left out" {
   expect complaint(`"film"`, `"flim"`).contains("flim")
 }
+
+test "the layers have to be able to hold the budget" {
+  expect complaint(`"portions": 12`, `"portions": 36`) == "accepted"
+  expect complaint(`"portions": 12`, `"portions": 37`).contains("can't hold it all")
+}

@@ -1,0 +1,91 @@
+// The ways to share the metal budget among the pellet's layers.
+import ./studies { Metal }
+
+// How many portions of metal each layer holds, from the surface inward.
+pub type Placement { pub readonly portions: List<Int> }
+
+pub Placement is Shown {
+  fn text(self) -> Text { @portions.map(count => "{count}").join(",") }
+}
+
+pub spec fn Placement.spends(self, metal: Metal) -> Bool {
+  @portions.sum() == metal.portions
+    and @portions.size == metal.layers
+    and every count in @portions { 0 <= count <= (metal.max_per_layer else metal.portions) }
+}
+
+pub type Misfit =
+  | not_counts
+  | wrong_layers(given: Int, wanted: Int)
+  | overloaded(capacity: Int)
+  | wrong_total(wanted: Int)
+
+pub Misfit is Shown {
+  fn text(self) -> LogLine {
+    match self {
+      :not_counts => "a placement is each layer's portions from the surface inward, as in 0,6,6,0"
+      :wrong_layers(given, wanted) => "a placement needs {wanted} layers, but this has {given}"
+      :overloaded(capacity) => "a layer can't hold more than {capacity} portions"
+      :wrong_total(wanted) => "a placement has to use exactly {wanted} portions"
+    }
+  }
+}
+
+// Reads a placement such as "0,6,6,0".
+pub fn parse(text: Str, metal: Metal) -> Placement {
+  claim if succeeds { result.spends(metal) }
+
+  var portions = List<Int>()
+  for word in text.split(',') {
+    count = word.trim().to_int() else fail Misfit.not_counts
+    portions.push(count)
+  }
+
+  of(portions, metal)
+}
+
+pub fn of(portions: [Int], metal: Metal) -> Placement {
+  claim if succeeds { result.spends(metal) and result.portions == portions }
+
+  if portions.any(count => count < 0) { fail Misfit.not_counts }
+  if portions.size != metal.layers { fail Misfit.wrong_layers(portions.size, metal.layers) }
+  if portions.sum(count => i128(count)) != metal.portions {
+    fail Misfit.wrong_total(metal.portions)
+  }
+
+  capacity = metal.layer_capacity()
+  if portions.any(count => count > capacity) { fail Misfit.overloaded(capacity) }
+
+  Placement { portions }
+}
+
+// Every unbroken band of layers that can hold the metal, shallowest first and then thinnest first.
+pub fn bands(metal: Metal) -> List<Placement> {
+  claim every placement in result { placement.spends(metal) }
+
+  var found = List<Placement>()
+  for depth in 0..metal.layers {
+    for width in 1..=min(metal.layers - depth, metal.portions) {
+      if metal.portions.ceil_div(width) <= metal.layer_capacity() {
+        found.push(band(metal, depth, width))
+      }
+    }
+  }
+
+  found
+}
+
+// Spreads the metal as evenly as whole portions allow. Any left over go to the band's outer layers.
+fn band(metal: Metal, depth: Int, width: Int) -> Placement {
+  require depth >= 0, 1 <= width <= metal.layers - depth
+  require metal.portions.ceil_div(width) <= metal.layer_capacity()
+  claim result.spends(metal)
+
+  share = metal.portions / width
+  left_over = metal.portions % width
+  var portions = List.filled(depth, 0)
+  if left_over > 0 { portions.grow_by(left_over, share + 1) }
+  portions.grow_by(width - left_over, share)
+  portions.grow_by(metal.layers - depth - width, 0)
+  Placement { portions }
+}
