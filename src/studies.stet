@@ -19,6 +19,8 @@ pub data Pellet {
   max_temperature_k: Positive,
 }
 
+pub fn Pellet.radius_m(self) -> F64 { @radius_mm / 1000.0 }
+
 // The still gas around the pellet, which matter and heat have to cross.
 pub data Film { mass_transfer_m_per_s: Positive, heat_transfer_w_per_m2_k: Positive }
 
