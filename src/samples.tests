@@ -1,6 +1,6 @@
 // Studies that the tests of several modules share.
 import ./placements { Placement }
-import ./studies { Metal, Study }
+import ./studies { Gas, Metal, Pellet, Reaction, Reactions, Shape, Study }
 
 pub const oxidation_json: Str = embed "../examples/oxidation.json"
 
@@ -14,4 +14,37 @@ pub fn budget_of(portions: [Int]) -> Metal {
 
 pub fn placement_of(portions: [Int]) -> Placement {
   placements.of(portions, budget_of(portions)) catch _ { panic("it fits its own budget") }
+}
+
+// A reaction by the textbooks' dimensionless numbers at 500 K, for `textbook`'s pellet: its Thiele
+// modulus with one portion of metal, its Arrhenius number E/RT, and its Prater number, which is the
+// greatest rise in temperature as a fraction of 500 K.
+pub fn reaction(thiele: F64, arrhenius: F64 = 20.0, prater: F64 = 0.0) -> Reaction {
+  Reaction {
+    rate_per_portion_per_s: thiele * thiele,
+    activation_kj_per_mol: arrhenius * 0.5 * 8.314462618,
+    heat_kj_per_mol: prater * 500.0,
+  }
+}
+
+// A pellet with one portion of metal and no film, in gas at 500 K. Its diffusion time is 1 s and
+// the gas has 1 mol/m³, so its consumption is the effectiveness factor times Thiele's modulus
+// squared.
+pub fn textbook(shape: Shape, main: Reaction, layers: Int = 1) -> Study {
+  Study {
+    pellet: Pellet {
+      shape,
+      radius_mm: 1.0,
+      diffusivity_m2_per_s: 1e-6,
+      conductivity_w_per_m_k: 1e-3,
+      max_temperature_k: 1000.0,
+    },
+    gas: Gas { reactant_mol_per_m3: 1.0, low_temperature_k: 500.0, high_temperature_k: 500.0 },
+    reactions: Reactions { reference_temperature_k: 500.0, main },
+    metal: Metal { portions: 1, layers },
+  }
+}
+
+pub fn is_within(actual: F64, expected: F64, fraction: F64) -> Bool {
+  actual.is_near(expected, fraction * expected.abs())
 }

@@ -1,0 +1,126 @@
+// The balances of matter and heat in one pellet, for one placement of its metal.
+//
+// The pellet is a ladder of nodes from its center to its surface. What flows in to a node is what
+// it and all the nodes inside it take up, and each flow needs a difference across a resistance.
+import ./kinetics { RateLaw, Uptake, product, reactant, temperature }
+import ./matrices { Matrix, Vector, identity, multiply_each, subtract, zero }
+import ./mesh
+import ./placements { Placement }
+import ./profiles { Profile }
+import ./states { State }
+import ./studies { Study }
+
+// The resistance reaches to the next node outward. The last node is the surface, and its is the
+// film's.
+data Node { portions: F64, resistance: Vector }
+
+pub type Model { study: Study, laws: List<RateLaw>, nodes: List<Node> }
+
+// A smaller `growth` makes a finer mesh.
+pub fn Model.new(study: Study, placement: Placement, growth: F64) -> Model {
+  laws = kinetics.rate_laws(study)
+  hottest_k = hot_end_k(study) + greatest_rise_k(study)
+  densest = F64(study.metal.layer_capacity()) * F64(study.metal.layers)
+  penetration_depth = 1.0 / (densest * laws.sum(law => law.rate_constant(hottest_k))).sqrt()
+
+  var nodes = mesh.cells(study.pellet.shape, placement, penetration_depth / 4.0, growth)
+    .map(cell => Node { portions: cell.portions, resistance: [cell.resistance; 3] })
+  nodes.push(Node { portions: 0.0, resistance: film_resistance(study) })
+  Model { study, laws, nodes }
+}
+
+fn film_resistance(study: Study) -> Vector {
+  film = study.film else return zero
+  pellet = study.pellet
+  length = F64(pellet.shape.dimensions) * pellet.radius_m()
+  to_matter = pellet.diffusivity_m2_per_s / (film.mass_transfer_m_per_s * length)
+  to_heat = pellet.conductivity_w_per_m_k / (film.heat_transfer_w_per_m2_k * length)
+  [to_matter, to_matter, to_heat]
+}
+
+// No part of the pellet differs from the gas by more than this, even with all the reactant used.
+fn greatest_rise_k(study: Study) -> F64 {
+  inside = kinetics.rate_laws(study).sum(law => law.uptake[temperature].abs())
+  if study.film is none { return inside }
+  film = film_resistance(study)
+  inside * max(1.0, film[temperature] / film[reactant])
+}
+
+fn steepest_activation_k(laws: [RateLaw]) -> F64 {
+  laws.map(law => law.activation_k).max() else panic("there's always a main reaction")
+}
+
+// In gas this hot, the pellet's own heat can't change a rate by more than a factor of e. That's too
+// little for a second state, so the curve doesn't turn back from here.
+pub fn hot_end_k(study: Study) -> F64 {
+  rise = greatest_rise_k(study)
+  activation_k = steepest_activation_k(kinetics.rate_laws(study))
+  max(study.gas.high_temperature_k, rise + (activation_k * rise).sqrt())
+}
+
+// A pellet at the gas's temperature, with nothing in it yet. Nothing reacts there, so linearizing
+// about it gives the balances with every rate constant held at that temperature.
+pub fn Model.empty_profile(self, gas_k: F64) -> Profile {
+  Profile { gas_k, nodes: List.filled(@nodes.size, [0.0, 0.0, gas_k]) }
+}
+
+// The solutions of the linearized balances, one for each gas temperature. `orientation` is the sign
+// of their determinant, which changes at each turning point.
+pub data Line { through: Profile, per_kelvin: Profile, orientation: F64 }
+
+// A node's conditions are `gain × (the next node's - drop)`.
+data Link { gain: Matrix, drop: Vector }
+
+// Solves the balances, linearized about `guess`, which is one step of Newton's method. Folding the
+// ladder up from the center, rather than eliminating in a matrix of conductances, loses no digits
+// to cells that are a billionth of the radius wide.
+pub fn Model.solve_near(self, guess: Profile) -> Line {
+  var inside = Uptake {}, links = List<Link>(), orientation = 1.0
+  links.reserve(@nodes.size)
+  for at, node in @nodes {
+    inside.add_reactions(@laws, node.portions, guess.nodes[at])
+    loss = identity.plus(inside.slope.scale_rows(node.resistance))
+    link = Link { gain: loss.inverse(), drop: multiply_each(node.resistance, inside.offset) }
+    orientation *= loss.determinant().sign()
+    inside.slope = inside.slope.times(link.gain)
+    inside.offset = subtract(inside.offset, inside.slope.apply(link.drop))
+    links.push(link)
+  }
+
+  var through = Profile { gas_k: guess.gas_k, nodes: List.filled(links.size, zero) }
+  var per_kelvin = Profile { gas_k: 1.0, nodes: List.filled(links.size, zero) }
+  var conditions: Vector = [1.0, 0.0, guess.gas_k], response: Vector = [0.0, 0.0, 1.0]
+  for at, link in reverse links {
+    conditions = link.gain.apply(subtract(conditions, link.drop))
+    response = link.gain.apply(response)
+    through.nodes[at] = conditions
+    per_kelvin.nodes[at] = response
+  }
+
+  Line { through, per_kelvin, orientation }
+}
+
+pub fn Model.summarize(self, profile: Profile) -> State {
+  var used = 0.0
+  for at, conditions in profile.nodes {
+    for law in @laws {
+      if law.consumes != reactant { continue }
+      used += @nodes[at].portions * law.rate_constant(conditions[temperature])
+        * conditions[reactant]
+    }
+  }
+
+  // The product's outflow is exact even where nearly all that's made decays again.
+  surface = @nodes.size - 1
+  way_out = @nodes[surface - 1].resistance[product] + @nodes[surface].resistance[product]
+  leaving = profile.nodes[surface - 1][product] / way_out
+
+  mol_per_m3_s = @study.gas.reactant_mol_per_m3 / kinetics.diffusion_time_s(@study.pellet)
+  State {
+    gas_k: profile.gas_k,
+    surface_k: profile.nodes[surface][temperature],
+    peak_k: profile.peak_k(),
+    consumption: used * mol_per_m3_s,
+    yield: leaving * mol_per_m3_s,
+  }
+}
