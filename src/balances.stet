@@ -3,11 +3,11 @@
 // The pellet is a ladder of nodes from its center to its surface. What flows in to a node is what
 // it and all the nodes inside it take up, and each flow needs a difference across a resistance.
 import ./kinetics { RateLaw, Uptake, product, reactant, temperature }
-import ./matrices { Matrix, Vector, identity, multiply_each, subtract, zero }
+import ./matrices { Matrix, Vector, add, identity, multiply_each, subtract, zero }
 import ./mesh
 import ./placements { Placement }
 import ./profiles { Profile }
-import ./states { State }
+import ./states { Course, State }
 import ./studies { Study }
 
 // The resistance reaches to the next node outward. The last node is the surface, and its is the
@@ -58,6 +58,26 @@ pub fn hot_end_k(study: Study) -> F64 {
   max(study.gas.high_temperature_k, rise + (activation_k * rise).sqrt())
 }
 
+// A gas temperature, no higher than the operating range, at which the reactions are too slow to
+// change their own rates by 1%. The curve has no turning point before it gets there.
+pub fn Model.cold_end_k(self) -> F64 {
+  exposure = F64(@study.metal.portions) * @nodes.sum(node => node.resistance[reactant])
+  feedback = greatest_rise_k(@study) * steepest_activation_k(@laws)
+  var gas_k: F64 = @study.gas.low_temperature_k
+  while gas_k > F64.smallest_normal() {
+    conversion = exposure * @laws.sum(law => law.rate_constant(gas_k))
+    if conversion * max(1.0, feedback / (gas_k * gas_k)) < 0.01 { break }
+    gas_k *= 0.95
+  }
+
+  gas_k
+}
+
+// The warming that multiplies the most sensitive rate constant by e.
+pub fn Model.e_folding_k(self, kelvin: F64) -> F64 {
+  kelvin * kelvin / steepest_activation_k(@laws)
+}
+
 // A pellet at the gas's temperature, with nothing in it yet. Nothing reacts there, so linearizing
 // about it gives the balances with every rate constant held at that temperature.
 pub fn Model.empty_profile(self, gas_k: F64) -> Profile {
@@ -68,8 +88,10 @@ pub fn Model.empty_profile(self, gas_k: F64) -> Profile {
 // of their determinant, which changes at each turning point.
 pub data Line { through: Profile, per_kelvin: Profile, orientation: F64 }
 
-// A node's conditions are `gain × (the next node's - drop)`.
-data Link { gain: Matrix, drop: Vector }
+// A node stays at its guess if the next node outward has the conditions `balanced`, and moves by
+// `gain` times any difference from those. At a turning point the gain is huge, so applying it to
+// anything but a small difference would lose the answer in rounding.
+data Link { gain: Matrix, balanced: Vector }
 
 // Solves the balances, linearized about `guess`, which is one step of Newton's method. Folding the
 // ladder up from the center, rather than eliminating in a matrix of conductances, loses no digits
@@ -80,10 +102,11 @@ pub fn Model.solve_near(self, guess: Profile) -> Line {
   for at, node in @nodes {
     inside.add_reactions(@laws, node.portions, guess.nodes[at])
     loss = identity.plus(inside.slope.scale_rows(node.resistance))
-    link = Link { gain: loss.inverse(), drop: multiply_each(node.resistance, inside.offset) }
+    drop = multiply_each(node.resistance, inside.offset)
+    link = Link { gain: loss.inverse(), balanced: add(loss.apply(guess.nodes[at]), drop) }
     orientation *= loss.determinant().sign()
     inside.slope = inside.slope.times(link.gain)
-    inside.offset = subtract(inside.offset, inside.slope.apply(link.drop))
+    inside.offset = subtract(inside.offset, inside.slope.apply(drop))
     links.push(link)
   }
 
@@ -91,7 +114,7 @@ pub fn Model.solve_near(self, guess: Profile) -> Line {
   var per_kelvin = Profile { gas_k: 1.0, nodes: List.filled(links.size, zero) }
   var conditions: Vector = [1.0, 0.0, guess.gas_k], response: Vector = [0.0, 0.0, 1.0]
   for at, link in reverse links {
-    conditions = link.gain.apply(subtract(conditions, link.drop))
+    conditions = add(guess.nodes[at], link.gain.apply(subtract(conditions, link.balanced)))
     response = link.gain.apply(response)
     through.nodes[at] = conditions
     per_kelvin.nodes[at] = response
@@ -100,7 +123,7 @@ pub fn Model.solve_near(self, guess: Profile) -> Line {
   Line { through, per_kelvin, orientation }
 }
 
-pub fn Model.summarize(self, profile: Profile) -> State {
+pub fn Model.summarize(self, profile: Profile, course: Course) -> State {
   var used = 0.0
   for at, conditions in profile.nodes {
     for law in @laws {
@@ -117,6 +140,7 @@ pub fn Model.summarize(self, profile: Profile) -> State {
 
   mol_per_m3_s = @study.gas.reactant_mol_per_m3 / kinetics.diffusion_time_s(@study.pellet)
   State {
+    course,
     gas_k: profile.gas_k,
     surface_k: profile.nodes[surface][temperature],
     peak_k: profile.peak_k(),

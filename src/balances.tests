@@ -4,7 +4,7 @@ import ./studies { Film, Shape }
 
 fn first_solution(study: Study, portions: [Int]) -> State {
   model = Model(study, placement_of(portions), 0.04)
-  model.summarize(model.solve_near(model.empty_profile(500.0)).through)
+  model.summarize(model.solve_near(model.empty_profile(500.0)).through, :forward)
 }
 
 // The ratio of the Bessel functions I₁ and I₀, as a continued fraction.
@@ -53,7 +53,7 @@ test "all the heat that's released leaves through the film" {
   var profile = model.empty_profile(500.0)
   for _ in 0..10 { profile = model.solve_near(profile).through }
 
-  state = model.summarize(profile)
+  state = model.summarize(profile, :forward)
   watts_per_m3 = 200e3 * state.consumption + 150e3 * (state.consumption - state.yield)
   expect is_within(100.0 * (state.surface_k - 500.0) * 3.0 / 0.003, watts_per_m3, 1e-9)
 }

@@ -12,9 +12,36 @@ pub fn Profile.moved(self, direction: Profile, distance: F64) -> Profile {
   }
 }
 
+pub fn Profile.minus(self, other: Profile) -> Profile { @moved(other, -1.0) }
+
+pub fn Profile.scaled(self, factor: F64) -> Profile {
+  Profile { gas_k: @gas_k * factor, nodes: @nodes.map(node => scale(node, factor)) }
+}
+
+// Lengths and angles go by temperatures alone, since those determine the concentrations.
+pub fn Profile.dot(self, other: Profile) -> F64 {
+  var total = 0.0
+  for at, node in @nodes { total += node[temperature] * other.nodes[at][temperature] }
+  @gas_k * other.gas_k + total / F64(@nodes.size)
+}
+
+pub fn Profile.length(self) -> F64 { @dot(self).sqrt() }
+
+// The greatest magnitude of one of the conditions at any node, or NaN if any is NaN.
+pub fn Profile.largest(self, condition: Int) -> F64 {
+  var largest = 0.0
+  for node in @nodes { largest = max(largest, node[condition].abs()) }
+  largest
+}
+
+pub fn Profile.hottest_node(self) -> Int {
+  @nodes.find_max_by(node => node[temperature]) else panic("there's a node at the surface")
+}
+
 // Layers without metal release no heat, so they're never hotter than the nodes on both sides.
-pub fn Profile.peak_k(self) -> F64 {
-  var peak = -F64.infinity()
-  for node in @nodes { peak = max(peak, node[temperature]) }
-  peak
+pub fn Profile.peak_k(self) -> F64 { @nodes[@hottest_node()][temperature] }
+
+test "a broken profile doesn't pass for a small one" {
+  nodes: List<Vector> = [[1.0; 3], [F64.nan(); 3], [2.0; 3]]
+  expect Profile { gas_k: 0.0, nodes }.largest(temperature).is_nan()
 }

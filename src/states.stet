@@ -1,12 +1,19 @@
 // What's reported of one steady state.
 
+// Whether the gas is getting hotter or colder as the curve passes a state on its way from the cold
+// end to the hot one, or else which kind of turning point the state is.
+pub type Course = forward | ignition | backward | extinction
+
 pub data State {
+  course: Course,
   gas_k: F64,
   surface_k: F64,
   peak_k: F64,
   consumption: F64,  // The reactant that's used, in mol per m³ of pellet per second.
   yield: F64,        // The product that leaves the pellet, in the same units.
 }
+
+pub fn State.is_turning_point(self) -> Bool { @course is :ignition | :extinction }
 
 // This is none if the pellet is so cold that the rate is too small to represent.
 pub fn State.selectivity(self) -> F64? {

@@ -1,0 +1,180 @@
+// Follows the curve of steady states by pseudo-arclength continuation. The gas temperature is one
+// more unknown, so the curve can turn back on itself.
+import ./balances { Line, Model }
+import ./kinetics { product, reactant, temperature }
+import ./profiles { Profile }
+import ./states { Course, State }
+
+// The curve couldn't be followed beyond this gas temperature.
+pub data Stalled { gas_k: F64 }
+
+// A step aims to change the logarithm of a rate constant by this much. That keeps a straight line
+// between two states within about 0.1% of the true yield.
+const rate_change_per_step = 0.08
+
+// The cosine of the sharpest bend that's accepted in one step.
+const least_alignment = 0.995
+
+// Newton's method converges quadratically, so the error that's left is far below its last change.
+const newton_tolerance = 1e-7
+const max_newton_iterations = 8
+
+// These only stop a search that's getting nowhere. A curve usually takes a few hundred steps.
+const max_steps = 100_000
+const max_root_iterations = 200
+
+// A steady state, and the curve's direction there, which has a length of 1.
+data Point { profile: Profile, tangent: Profile }
+
+// A point within a step. Its distance is measured along the tangent at the step's start.
+data Stop { distance: F64, point: Point }
+
+// Returns states in the order that the curve passes them, from its cold end until the gas is hotter
+// than `end_k`. Among them are each turning point, each maximum of the peak temperature, and every
+// state whose gas temperature is one of the `marks`, which have to differ from each other.
+pub fn follow(model: Model, end_k: F64, marks: [F64]) -> List<State> {
+  var here = first_point(model), distance = F64.infinity()
+  var found: List<State> = [here.state(model)]
+  for _ in 0..max_steps {
+    if here.profile.gas_k > end_k { return found }
+
+    stride = stride_k(model, here)
+    distance = min(distance, stride / here.tangent.largest(temperature))
+    if not (distance > 1e-9 * stride) { break }
+
+    if advance(model, here, distance) is some(next) and is_smooth_step(here, next, stride) {
+      found.append(states_within(model, here, Stop { distance, point: next }, marks))
+      here = next
+      distance *= 1.5
+    } else {
+      distance /= 2.0
+    }
+  }
+
+  fail Stalled { gas_k: here.profile.gas_k }
+}
+
+fn first_point(model: Model) -> Point {
+  gas_k = model.cold_end_k()
+  profile = model.empty_profile(gas_k)
+  gas_alone = Profile { ..profile.scaled(0.0), gas_k: 1.0 }
+  advance(model, Point { profile, tangent: gas_alone }, 0.0) else fail Stalled { gas_k }
+}
+
+// How far any node's temperature should move in one step. The lower bound is for a reaction so
+// steep that it's frozen, and the upper one for a reaction that hardly depends on temperature.
+fn stride_k(model: Model, point: Point) -> F64 {
+  peak_k = point.profile.peak_k()
+  rate_change_per_step * min(max(model.e_folding_k(peak_k), peak_k / 100.0), peak_k / 2.0)
+}
+
+// Moves along the tangent, and then returns to the curve at right angles to it.
+fn advance(model: Model, from: Point, distance: F64) -> Point? {
+  var guess = from.profile.moved(from.tangent, distance)
+  target = from.tangent.dot(guess)
+  for _ in 0..max_newton_iterations {
+    line = model.solve_near(guess)
+    shift = (target - from.tangent.dot(line.through)) / from.tangent.dot(line.per_kelvin)
+    profile = line.through.moved(line.per_kelvin, shift)
+    if has_converged(guess, profile) { return Point { profile, tangent: tangent_of(line) } }
+    guess = profile
+  }
+
+  none
+}
+
+fn has_converged(before: Profile, after: Profile) -> Bool {
+  change = after.minus(before)
+  max(change.largest(reactant), change.largest(product)) < newton_tolerance
+    and max(change.largest(temperature), change.gas_k.abs()) < newton_tolerance * after.peak_k()
+}
+
+// The determinant says which way is onward, so a step that jumps to a neighboring branch shows up
+// as a reversal.
+fn tangent_of(line: Line) -> Profile {
+  line.per_kelvin.scaled(line.orientation / line.per_kelvin.length())
+}
+
+fn is_smooth_step(from: Point, to: Point, stride: F64) -> Bool {
+  chord = to.profile.minus(from.profile)
+  length = chord.length()
+  chord.largest(temperature) <= 1.5 * stride
+    and from.tangent.dot(to.tangent) >= least_alignment
+    and from.tangent.dot(chord) >= least_alignment * length
+    and (length < 1e-3 * stride or not may_hide_turns(from, to, chord.gas_k / length))
+}
+
+// An ignition and an extinction that are close together leave both ends of a step heading the same
+// way. A cubic through the ends can only turn if a slope there is over three times the mean slope.
+fn may_hide_turns(from: Point, to: Point, mean_slope: F64) -> Bool {
+  from.course() == to.course()
+    and [from.tangent.gas_k, to.tangent.gas_k].any(slope => not (0.0 <= slope / mean_slope <= 2.5))
+}
+
+// Returns the notable states that a step passes, in order, and then the state at its end.
+fn states_within(model: Model, from: Point, end: Stop, marks: [F64]) -> List<State> {
+  start = Stop { distance: 0.0, point: from }
+  var found = List<(F64, State)>()
+  if from.course() == end.point.course() {
+    found.append(crossings(model, from, start, end, marks))
+  } else {
+    turn = locate(model, from, start, end, point => point.tangent.gas_k)
+    course: Course = if from.course() == :forward { :ignition } else { :extinction }
+    found.append(crossings(model, from, start, turn, marks))
+    found.push((turn.distance, model.summarize(turn.point.profile, course)))
+    found.append(crossings(model, from, turn, end, marks))
+  }
+
+  if from.peak_slope() > 0.0 and end.point.peak_slope() < 0.0 {
+    summit = locate(model, from, start, end, point => point.peak_slope())
+    found.push((summit.distance, summit.point.state(model)))
+  }
+
+  found.push((end.distance, end.point.state(model)))
+  found.sorted_by(((distance, _)) => distance).map(((_, state)) => state)
+}
+
+// The states at the marks between two stops that have no turning point between them, each with its
+// distance.
+fn crossings(model: Model, from: Point, near: Stop, far: Stop, marks: [F64]) -> List<(F64, State)> {
+  (near_k, far_k) = (near.point.profile.gas_k, far.point.profile.gas_k)
+  marks.filter(mark => min(near_k, far_k) < mark < max(near_k, far_k)).map(mark => {
+    stop = locate(model, from, near, far, point => point.profile.gas_k - mark)
+    (stop.distance, State { ..stop.point.state(model), gas_k: mark })
+  })
+}
+
+// Finds where `measure` is 0, between two stops at which its signs differ, by the Illinois method.
+fn locate(model: Model, from: Point, near: Stop, far: Stop, measure: fn(Point) -> F64) -> Stop {
+  var older = near.distance, older_value = measure(near.point)
+  var newer = far.distance, newer_value = measure(far.point)
+  tolerance = 1e-9 * (newer_value - older_value).abs()
+  for _ in 0..max_root_iterations {
+    distance = older + (newer - older) * older_value / (older_value - newer_value)
+    point = advance(model, from, distance) else break
+    value = measure(point)
+    if value.abs() <= tolerance or (newer - older).abs() <= 1e-9 * far.distance {
+      return Stop { distance, point }
+    }
+
+    if (value > 0.0) == (newer_value > 0.0) {
+      older_value /= 2.0
+    } else {
+      older = newer
+      older_value = newer_value
+    }
+
+    newer = distance
+    newer_value = value
+  }
+
+  fail Stalled { gas_k: from.profile.gas_k }
+}
+
+fn Point.course(self) -> Course {
+  if @tangent.gas_k > 0.0 { :forward } else { :backward }
+}
+
+fn Point.peak_slope(self) -> F64 { @tangent.nodes[@profile.hottest_node()][temperature] }
+
+fn Point.state(self, model: Model) -> State { model.summarize(@profile, @course()) }

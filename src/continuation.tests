@@ -1,0 +1,73 @@
+import ./samples { is_within, placement_of, reaction, textbook }
+import ./studies { Film, Shape, Study }
+
+fn curve_of(study: Study, marks: [F64] = []) -> List<State> {
+  follow(Model(study, placement_of([1]), 0.1), balances.hot_end_k(study), marks)
+}
+
+fn turns_of(study: Study) -> List<State> {
+  curve_of(study).filter(state => state.is_turning_point())
+}
+
+// With so much heat that hardly any reactant is used, and a very steep rate, ignition is a thermal
+// explosion. The published values are for an infinitely steep rate, and are 0.6% lower for that.
+test "each shape ignites at Frank-Kamenetskii's critical number" {
+  (shape, critical) = each((Shape.slab, 0.8785), (Shape.cylinder, 2.0), (Shape.sphere, 3.322))
+  model = Model(textbook(shape, reaction(0.01, 200.0, 100.0)), placement_of([1]), 0.1)
+  var point = first_point(model)
+  while point.course() == :forward {
+    point = advance(model, point, 0.1) else panic("a short step")
+  }
+
+  warmth = point.profile.gas_k / 500.0
+  number = 2.0 * (200.0 - 200.0 / warmth).exp() / (warmth * warmth)
+  expect is_within(number, 1.006 * critical, 0.002)
+}
+
+// The film holds back all the matter and heat, so this pellet acts as one stirred tank.
+fn stirred_tank(rise_k: F64) -> Study {
+  film = Film { mass_transfer_m_per_s: 1e-11, heat_transfer_w_per_m2_k: 1e-8 }
+  Study { ..textbook(:slab, reaction(1e-4, 20.0, rise_k / 500.0)), film }
+}
+
+fn tank_conversion(kelvin: F64) -> F64 { 1.0 / (1.0 + (10_000.0 / kelvin - 20.0).exp()) }
+
+// The slope of the tank's conversion. The curve turns where this times the greatest rise is 1.
+fn tank_feedback(kelvin: F64) -> F64 {
+  tank_conversion(kelvin) * (1.0 - tank_conversion(kelvin)) * 10_000.0 / (kelvin * kelvin)
+}
+
+test "a stirred tank's whole curve and its turning points match the closed form" {
+  rise_k = each(150.0, 2000.0)
+  curve = curve_of(stirred_tank(rise_k))
+  for state in curve {
+    expect state.gas_k.is_near(state.peak_k - rise_k * tank_conversion(state.peak_k), 1e-3)
+  }
+
+  turns = curve.filter(state => state.is_turning_point())
+  expect turns.map(turn => turn.course) == [Course.ignition, Course.extinction]
+  for turn in turns {
+    expect (rise_k * tank_feedback(turn.peak_k)).is_near(1.0, 1e-5)
+  }
+}
+
+test "turning points are found even when they're much closer than a step" {
+  steepest = List.filled_by(2000, at => tank_feedback(485.0 + F64(at) / 100.0)).max() else 0.0
+  expect turns_of(stirred_tank(1.00001 / steepest)).size == 2
+  expect turns_of(stirred_tank(0.99999 / steepest)).size == 0
+}
+
+test "a mark just inside a turning point has three states, and one just outside has one" {
+  study = stirred_tank(150.0)
+  turn = turns_of(study)[each(0, 1)]
+  inward = if turn.course == :ignition { -1e-6 } else { 1e-6 }
+  curve = curve_of(study, [turn.gas_k + inward, turn.gas_k - inward])
+  expect curve.count(state => state.gas_k == turn.gas_k + inward) == 3
+  expect curve.count(state => state.gas_k == turn.gas_k - inward) == 1
+}
+
+test "a reaction that absorbs heat has no turning points, and is hottest at the surface" {
+  for state in curve_of(textbook(:sphere, reaction(3.0, 20.0, -0.3))) {
+    expect state.course == :forward and state.peak_k.is_near(state.gas_k, 1e-9)
+  }
+}
