@@ -1,0 +1,112 @@
+// One placement's curve of steady states, on a mesh that's fine enough to trust.
+import ./balances { Model }
+import ./continuation { Stalled }
+import ./placements { Placement }
+import ./states { State }
+import ./studies { Gas, Study }
+
+// The states are in the order that the curve passes them, from its cold end to its hot one.
+pub data Curve { states: List<State> }
+
+pub type Untraceable = stalled(gas_k: F64) | unresolved
+
+pub Untraceable is Shown {
+  fn text(self) -> LogLine {
+    match self {
+      :stalled(gas_k) => "the curve couldn't be followed beyond gas at {gas_k.round_to(1)} K"
+      :unresolved => "the results were still changing on the finest mesh"
+    }
+  }
+}
+
+const coarsest_growth = 0.2
+const max_refinements = 6
+
+// Two meshes agree if they differ by no more than these fractions. The finer one's own error is
+// about a third of their difference.
+const temperature_tolerance = 3e-4
+const yield_tolerance = 3e-3
+
+const range_divisions = 10
+
+// Halves the cells until that no longer changes the turning points or the states in the operating
+// range. The curve has exact states at `sample_temperatures`, and at `also_at_k`, which doesn't
+// affect the mesh, so that asking about one temperature can't change a verdict.
+pub fn trace_curve(study: Study, placement: Placement, also_at_k: F64? = none) -> Curve {
+  proved require placement.spends(study.metal)
+
+  samples = sample_temperatures(study.gas)
+  var marks = copy samples
+  if also_at_k is some(gas_k) { marks.push_unique(gas_k) }
+
+  var growth = coarsest_growth, coarse = trace_on_mesh(study, placement, marks, growth)
+  for _ in 0..max_refinements {
+    growth /= 2.0
+    fine = trace_on_mesh(study, placement, marks, growth)
+    if fine.agrees_with(coarse, samples) { return fine }
+    coarse = fine
+  }
+
+  fail Untraceable.unresolved
+}
+
+fn trace_on_mesh(study: Study, placement: Placement, marks: [F64], growth: F64) -> Curve {
+  model = Model(study, placement, growth)
+  found = continuation.follow(model, balances.hot_end_k(study), marks) catch Stalled(stall) {
+    fail Untraceable.stalled(stall.gas_k)
+  }
+
+  Curve { states: found }
+}
+
+// Evenly spaced gas temperatures, which include both ends of the operating range exactly.
+pub fn sample_temperatures(gas: Gas) -> List<F64> {
+  spacing = (gas.high_temperature_k - gas.low_temperature_k) / F64(range_divisions)
+  var samples = List.filled_by(range_divisions, at => gas.low_temperature_k + F64(at) * spacing)
+  samples.push(gas.high_temperature_k)
+  samples.dedup()
+  samples
+}
+
+// Every state at a gas temperature that the curve was traced for, from the coolest peak up.
+pub fn Curve.states_at(self, gas_k: F64) -> List<State> {
+  claim is_permutation(result, @states.filter(state => state.gas_k == gas_k))
+  claim every later in 0..result.size {
+    every earlier in 0..later { not (result[later].peak_k < result[earlier].peak_k) }
+  }
+
+  @states.filter(state => state.gas_k == gas_k).sorted_by(state => state.peak_k)
+}
+
+// The turning points above absolute zero, in the order that the curve passes them.
+pub fn Curve.turning_points(self) -> List<State> {
+  @states.filter(state => state.is_turning_point() and state.gas_k > 0.0)
+}
+
+// Whether there's a hot state that keeps itself alight however cold the gas is.
+pub fn Curve.survives_any_cooling(self) -> Bool { @states.any(state => state.gas_k <= 0.0) }
+
+fn Curve.agrees_with(self, other: Curve, samples: [F64]) -> Bool {
+  all_match(@turning_points(), other.turning_points(), is_same_turn)
+    and samples.all(gas_k => all_match(@states_at(gas_k), other.states_at(gas_k), is_same_state))
+}
+
+fn all_match(these: [State], those: [State], matches: fn(State, State) -> Bool) -> Bool {
+  if these.size != those.size { return false }
+  for at, state in these {
+    if not matches(state, those[at]) { return false }
+  }
+
+  true
+}
+
+fn is_same_turn(a: State, b: State) -> Bool {
+  a.gas_k.is_near(b.gas_k, temperature_tolerance * a.peak_k)
+}
+
+// A yield that's next to nothing beside the reactant used only has to be next to nothing on both.
+fn is_same_state(a: State, b: State) -> Bool {
+  negligible = 1e-7 * a.consumption + F64.smallest_normal()
+  a.peak_k.is_near(b.peak_k, temperature_tolerance * a.peak_k)
+    and a.yield.is_near(b.yield, yield_tolerance * a.yield + negligible)
+}
