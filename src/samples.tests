@@ -1,5 +1,7 @@
 // Studies that the tests of several modules share.
+import ./curves { Curve }
 import ./placements { Placement }
+import ./states { State }
 import ./studies { Gas, Metal, Pellet, Reaction, Reactions, Shape, Study }
 
 pub const oxidation_json: Str = embed "../examples/oxidation.json"
@@ -47,4 +49,13 @@ pub fn textbook(shape: Shape, main: Reaction, layers: Int = 1) -> Study {
 
 pub fn is_within(actual: F64, expected: F64, fraction: F64) -> Bool {
   actual.is_near(expected, fraction * expected.abs())
+}
+
+// A curve drawn by hand, from each state's gas temperature, peak temperature and yield.
+pub fn sketch(points: [(F64, F64, F64)]) -> Curve {
+  Curve {
+    states: points.map(((gas_k, peak_k, yield)) => {
+      State { course: :forward, gas_k, surface_k: gas_k, peak_k, consumption: yield, yield }
+    }),
+  }
 }

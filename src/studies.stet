@@ -31,6 +31,10 @@ pub data Gas {
   high_temperature_k: Positive,
 } where low_temperature_k <= high_temperature_k, "low_temperature_k is above high_temperature_k"
 
+pub fn Gas.operates_at(self, gas_k: F64) -> Bool {
+  @low_temperature_k <= gas_k <= @high_temperature_k
+}
+
 pub data Reaction {
   // The first-order rate constant at the reference temperature, with one portion of metal spread
   // evenly through the whole pellet.

@@ -1,0 +1,65 @@
+// Judges one placement by the part of its curve that's in the operating range.
+import ./curves { Curve }
+import ./states { State }
+import ./studies { Gas, Study }
+
+// The yields of the least and the most productive state.
+pub data Yields { lowest: F64, highest: F64 }
+
+pub type Verdict {
+  pub readonly is_rejected: Bool,
+  pub readonly hottest: State,
+  pub readonly mean_yields: Yields,
+}
+
+// Unstable states count too, as the specification asks.
+pub fn judge(curve: Curve, study: Study) -> Verdict {
+  claim result.is_rejected == any state in curve.states {
+    study.gas.low_temperature_k <= state.gas_k <= study.gas.high_temperature_k
+      and not (state.peak_k <= study.pellet.max_temperature_k)
+  }
+
+  operating = curve.states.filter(state => study.gas.operates_at(state.gas_k))
+  Verdict {
+    is_rejected: operating.any(state => overheats(state, study)),
+    hottest: operating.max_by(state => state.peak_k) else panic("a curve crosses the range"),
+    mean_yields: mean_yields(curve, study.gas),
+  }
+}
+
+pub fn overheats(state: State, study: Study) -> Bool {
+  not (state.peak_k <= study.pellet.max_temperature_k)
+}
+
+// Averages over the operating range, in slices that each end at a state's gas temperature. No
+// branch begins or ends within a slice, so a jump in yield is counted exactly where it happens.
+fn mean_yields(curve: Curve, gas: Gas) -> Yields {
+  width = gas.high_temperature_k - gas.low_temperature_k
+  if width == 0.0 { return yields_at(curve, gas.low_temperature_k) }
+
+  edges = curve.states.map(state => state.gas_k).filter(gas_k => gas.operates_at(gas_k)).sorted()
+  var mean = Yields { lowest: 0.0, highest: 0.0 }
+  for at in 1..edges.size {
+    middle = yields_at(curve, (edges[at - 1] + edges[at]) / 2.0)
+    share = (edges[at] - edges[at - 1]) / width
+    mean.lowest += share * middle.lowest
+    mean.highest += share * middle.highest
+  }
+
+  mean
+}
+
+// Takes the curve to be straight between one state and the next.
+fn yields_at(curve: Curve, gas_k: F64) -> Yields {
+  var yields = curve.states_at(gas_k).map(state => state.yield)
+  for at in 1..curve.states.size {
+    (from, to) = (curve.states[at - 1], curve.states[at])
+    if min(from.gas_k, to.gas_k) < gas_k < max(from.gas_k, to.gas_k) {
+      along = (gas_k - from.gas_k) / (to.gas_k - from.gas_k)
+      yields.push(from.yield + along * (to.yield - from.yield))
+    }
+  }
+
+  yields.sort()
+  Yields { lowest: yields[0], highest: yields[yields.size - 1] }
+}
