@@ -1,14 +1,60 @@
+// The command line. Only this module reads files or prints.
 import cli
 import io
-import ./studies
+import json
+import ./curves { Untraceable, trace_curve }
+import ./placements
+import ./reports
+import ./studies { Positive, Study }
 
-// Checks a study of a catalyst pellet.
-data Options { file: cli.File }
+// Traces the steady states of a catalyst pellet, and chooses how deep to place its metal. STUDY is
+// a JSON file. PLACEMENT is each layer's portions of metal from the surface inward, as in 0,6,6,0.
+type Command =
+  | states(study: cli.File, placement: Text, StatesOptions)  // list every state at one temperature
 
-Options is cli.Cli { file as "STUDY" }
+data StatesOptions {
+  at: Positive,  // the gas temperature
+}
+
+Command is cli.Cli
+StatesOptions is cli.Cli { at as "--at KELVIN" }
+
+table Exit | code: u8 {
+  success  | 0
+  invalid  | 2
+  untraced | 3
+}
+
+data InvalidStudy { file: Text, cause: json.Error }
+
+InvalidStudy is Shown {
+  fn text(self) -> LogLine { "{@file}: {@cause}" }
+}
+
+fn read_study(file: cli.File) -> Study {
+  source = io.read(file.path())
+  studies.parse(source) catch cause { fail InvalidStudy { file: file.text(), cause } }
+}
+
+fn list_states(study: Study, written_placement: Str, gas_k: Positive) -> Exit {
+  placement = placements.parse(written_placement, study.metal)
+  curve = trace_curve(study.reaching(gas_k), placement, also_at_k: gas_k)
+  Console.print(reports.states_report(study, placement, curve, gas_k))
+  :success
+}
+
+fn run(command: Command) -> Exit {
+  match command {
+    :states(file, placement, options) => list_states(read_study(file), placement, options.at)
+  }
+}
 
 fn main() -> u8 {
-  options = cli.read<Options>("pellet") catch e { return cli.report(e) }
-  _ = studies.parse(io.read(options.file.path())) catch e { return io.report(2, "pellet: {e}") }
-  0
+  command = cli.read<Command>("pellet") catch e { return cli.report(e) }
+  exit = run(command) catch e {
+    reason: Exit = if e is Untraceable(_) { :untraced } else { :invalid }
+    return io.report(reason.code, "pellet: {e}")
+  }
+
+  exit.code
 }

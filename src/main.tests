@@ -1,15 +1,66 @@
 // These tests run the real main on a simulated machine.
-import server/scenarios { CommandResult, run_command }
+import server/scenarios { CommandResult, run_command, write_file }
 import ./samples { oxidation_json }
 
 fn with_tool(scene: fn()) {
   scenarios.run(main, autostart: false, files: [("study.json", oxidation_json)], scene)
 }
 
-test "a study that can't be read is reported" with scenarios {
+fn change_study(written: Str, replacement: Str) {
+  require oxidation_json.contains(written)
+
+  write_file("study.json", oxidation_json.replace(written, replacement))
+}
+
+fn refusal(message: Str) -> CommandResult {
+  CommandResult { exit_code: 2, stderr: "pellet: {message}\n" }
+}
+
+test "states lists them all, from the coolest peak to the hottest" with scenarios {
   with_tool(() => {
-    expect run_command("study.json") == CommandResult {}
-    expect run_command("x")
-      == CommandResult { exit_code: 2, stderr: "pellet: \"x\": no such file or folder\n" }
+    stdout = """
+      Placement 6,6,0,0,0,0: found 3 steady states in gas at 491 K.
+
+      gas K  surface K  peak K  yield  selectivity
+      491.0      495.6   496.1  2.304       100.0%
+      491.0      570.0   577.2  39.47        99.9%  unstable
+      491.0     1838.8  1839.9  29.82         7.5%  overheats
+
+      Yield is the product that leaves, in mol per m³ of pellet per second.
+
+      """
+    expect run_command("states study.json 6,6,0,0,0,0 --at 491") == CommandResult { stdout }
+  })
+}
+
+test "states can look outside the operating range, and says so" with scenarios {
+  with_tool(() => {
+    for gas_k in [4, 9000] {
+      expect run_command("states study.json 6,6,0,0,0,0 --at {gas_k}").stdout
+        .contains("found 1 steady state in gas at {gas_k} K, which is outside the operating range")
+    }
+  })
+}
+
+test "wrong input is refused with its reason" with scenarios {
+  with_tool(() => {
+    expect run_command("states x 1 --at 500") == refusal(`"x": no such file or folder`)
+    expect run_command("states study.json 6,6,0,0,0,1 --at 500")
+      == refusal("a placement has to use exactly 12 portions")
+    expect run_command("states study.json 6,6,0,0,0,0 --at 0")
+      == refusal("--at: must be a finite number above 0 (see --help)")
+
+    change_study(`"radius_mm": 3`, `"radius_mm": 0`)
+    expect run_command("states study.json 6,6,0,0,0,0 --at 500")
+      == refusal(`"study.json": "pellet.radius_mm": must be a finite number above 0`)
+  })
+}
+
+test "a curve that can't be followed is reported, with no partial list" with scenarios {
+  with_tool(() => {
+    change_study(`"heat_kj_per_mol": 200`, `"heat_kj_per_mol": 1e308`)
+    result = run_command("states study.json 6,6,0,0,0,0 --at 500")
+    expect result.exit_code == 3 and result.stdout == ""
+    expect result.stderr.starts_with("pellet: the curve couldn't be followed")
   })
 }

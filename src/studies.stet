@@ -60,4 +60,15 @@ pub data Study { pellet: Pellet, film: Film? = none, gas: Gas, reactions: Reacti
 
 pub Study is Json
 
+// The same study, with its operating range stretched as far as it takes to include `gas_k`.
+pub fn Study.reaching(self, gas_k: Positive) -> Study {
+  gas = Gas {
+    ..@gas,
+    low_temperature_k: min(@gas.low_temperature_k, gas_k),
+    high_temperature_k: max(@gas.high_temperature_k, gas_k),
+  }
+
+  Study { ..self, gas }
+}
+
 pub fn parse(source: [u8]) -> Study { json.decode_strict<Study>(source, accepts_non_finite: false) }
