@@ -6,10 +6,12 @@ import ./curves { Untraceable, trace_curve }
 import ./placements
 import ./reports
 import ./studies { Positive, Study }
+import ./verdicts
 
 // Traces the steady states of a catalyst pellet, and chooses how deep to place its metal. STUDY is
 // a JSON file. PLACEMENT is each layer's portions of metal from the surface inward, as in 0,6,6,0.
 type Command =
+  | trace(study: cli.File, placement: Text)  // follow one placement's curve, and judge it
   | states(study: cli.File, placement: Text, StatesOptions)  // list every state at one temperature
 
 data StatesOptions {
@@ -21,6 +23,7 @@ StatesOptions is cli.Cli { at as "--at KELVIN" }
 
 table Exit | code: u8 {
   success  | 0
+  rejected | 1
   invalid  | 2
   untraced | 3
 }
@@ -36,6 +39,14 @@ fn read_study(file: cli.File) -> Study {
   studies.parse(source) catch cause { fail InvalidStudy { file: file.text(), cause } }
 }
 
+fn trace_placement(study: Study, written_placement: Str) -> Exit {
+  placement = placements.parse(written_placement, study.metal)
+  curve = trace_curve(study, placement)
+  verdict = verdicts.judge(curve, study)
+  Console.print(reports.trace_report(study, placement, curve, verdict))
+  if verdict.is_rejected { :rejected } else { :success }
+}
+
 fn list_states(study: Study, written_placement: Str, gas_k: Positive) -> Exit {
   placement = placements.parse(written_placement, study.metal)
   curve = trace_curve(study.reaching(gas_k), placement, also_at_k: gas_k)
@@ -45,6 +56,7 @@ fn list_states(study: Study, written_placement: Str, gas_k: Positive) -> Exit {
 
 fn run(command: Command) -> Exit {
   match command {
+    :trace(file, placement) => trace_placement(read_study(file), placement)
     :states(file, placement, options) => list_states(read_study(file), placement, options.at)
   }
 }

@@ -42,6 +42,23 @@ test "states can look outside the operating range, and says so" with scenarios {
   })
 }
 
+test "trace reports the verdict, ignition and extinction" with scenarios {
+  with_tool(() => {
+    shell = run_command("trace study.json 6,6,0,0,0,0")
+    expect shell.exit_code == 1
+    expect shell.stdout.starts_with("Placement 6,6,0,0,0,0 is rejected in gas from 470 K to 520 K.")
+    expect shell.stdout.count("ignition") == 1 and shell.stdout.count("extinction") == 1
+
+    core = run_command("trace study.json 0,0,0,0,6,6")
+    expect core.exit_code == 0 and core.stdout.starts_with("Placement 0,0,0,0,6,6 is safe")
+    expect core.stdout.contains("no ignition or extinction")
+    expect not core.stdout.contains("overheats")
+
+    change_study(`"reactant_mol_per_m3": 8`, `"reactant_mol_per_m3": 30`)
+    expect run_command("trace study.json 6,6,0,0,0,0").stdout.contains("cooling won't put it out")
+  })
+}
+
 test "wrong input is refused with its reason" with scenarios {
   with_tool(() => {
     expect run_command("states x 1 --at 500") == refusal(`"x": no such file or folder`)

@@ -5,7 +5,7 @@ import ./curves { Curve }
 import ./placements { Placement }
 import ./states { State }
 import ./studies { Study }
-import ./verdicts
+import ./verdicts { Verdict }
 
 const yield_legend = "Yield is the product that leaves, in mol per m³ of pellet per second."
 
@@ -17,6 +17,46 @@ pub fn states_report(study: Study, placement: Placement, curve: Curve, gas_k: F6
     state_table(found, study),
     yield_legend,
   ])
+}
+
+pub fn trace_report(study: Study, placement: Placement, curve: Curve, verdict: Verdict) -> Text {
+  sampled = curves.sample_temperatures(study.gas).flat_map(gas_k => curve.states_at(gas_k))
+  paragraphs([
+    verdict_summary(study, placement, verdict),
+    turning_point_section(curve, study),
+    "States across the operating range:\n{state_table(sampled, study)}",
+    yield_legend,
+  ])
+}
+
+fn verdict_summary(study: Study, placement: Placement, verdict: Verdict) -> Text {
+  (hottest, mean) = (verdict.hottest, verdict.mean_yields)
+  limit_k = study.pellet.max_temperature_k
+  """
+    Placement {placement} is {verdict_word(verdict)} in {operating_range(study)}.
+    Hottest state: {kelvin(hottest.peak_k)} K, in gas at {kelvin(hottest.gas_k)} K. The limit is {limit_k} K.
+    Mean yield: {amount(mean.lowest)} in the least productive states, {amount(mean.highest)} in the most.
+    """
+}
+
+fn verdict_word(verdict: Verdict) -> Text {
+  if verdict.is_rejected { "rejected" } else { "safe" }
+}
+
+fn operating_range(study: Study) -> Text {
+  "gas from {study.gas.low_temperature_k} K to {study.gas.high_temperature_k} K"
+}
+
+fn turning_point_section(curve: Curve, study: Study) -> Text {
+  turns = curve.turning_points()
+  if turns.is_empty() { return "The curve has no ignition or extinction." }
+
+  var section = "Turning points:\n{state_table(turns, study)}"
+  if curve.survives_any_cooling() {
+    section.add("A hot state survives however cold the gas is, so cooling won't put it out.")
+  }
+
+  section
 }
 
 fn state_table(listed: [State], study: Study) -> Text {
