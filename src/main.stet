@@ -2,6 +2,7 @@
 import cli
 import io
 import json
+import ./choice
 import ./curves { Untraceable, trace_curve }
 import ./placements
 import ./reports
@@ -11,6 +12,7 @@ import ./verdicts
 // Traces the steady states of a catalyst pellet, and chooses how deep to place its metal. STUDY is
 // a JSON file. PLACEMENT is each layer's portions of metal from the surface inward, as in 0,6,6,0.
 type Command =
+  | choose(study: cli.File, placement: List<Text>)  // compare these placements, or else every band
   | trace(study: cli.File, placement: Text)  // follow one placement's curve, and judge it
   | states(study: cli.File, placement: Text, StatesOptions)  // list every state at one temperature
 
@@ -39,6 +41,20 @@ fn read_study(file: cli.File) -> Study {
   studies.parse(source) catch cause { fail InvalidStudy { file: file.text(), cause } }
 }
 
+fn choose_placement(study: Study, written_placements: [Text]) -> Exit {
+  compared = if written_placements.is_empty() {
+    placements.bands(study.metal)
+  } else {
+    written_placements.map(written => placements.parse(written, study.metal))
+  }
+
+  candidates = choice.assess_all(study, compared)
+  chosen = choice.choose(candidates)
+  Console.print(reports.choice_report(study, candidates, chosen))
+  if candidates.any(candidate => candidate.outcome is :untraced(_)) { return :untraced }
+  if chosen is none { :rejected } else { :success }
+}
+
 fn trace_placement(study: Study, written_placement: Str) -> Exit {
   placement = placements.parse(written_placement, study.metal)
   curve = trace_curve(study, placement)
@@ -56,6 +72,7 @@ fn list_states(study: Study, written_placement: Str, gas_k: Positive) -> Exit {
 
 fn run(command: Command) -> Exit {
   match command {
+    :choose(file, written) => choose_placement(read_study(file), written)
     :trace(file, placement) => trace_placement(read_study(file), placement)
     :states(file, placement, options) => list_states(read_study(file), placement, options.at)
   }

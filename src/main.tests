@@ -59,6 +59,26 @@ test "trace reports the verdict, ignition and extinction" with scenarios {
   })
 }
 
+test "choose buries the metal, since the shell that yields more overheats" with scenarios {
+  with_tool(() => {
+    command = "choose study.json 6,6,0,0,0,0 0,6,6,0,0,0 0,0,0,0,6,6"
+    result = run_command(command)
+    expect result.exit_code == 0
+    expect result.stdout.contains("Chosen: 0,6,6,0,0,0, with its metal 0.177-0.619 mm below")
+
+    change_study(`"max_temperature_k": 700`, `"max_temperature_k": 2000`)
+    expect run_command(command).stdout.contains("Chosen: 6,6,0,0,0,0,")
+  })
+}
+
+test "choose says when every band overheats" with scenarios {
+  with_tool(() => {
+    change_study(`"layers": 6`, `"layers": 2`)
+    result = run_command("choose study.json")
+    expect result.exit_code == 1 and result.stdout.ends_with("No placement was found to be safe.\n")
+  })
+}
+
 test "wrong input is refused with its reason" with scenarios {
   with_tool(() => {
     expect run_command("states x 1 --at 500") == refusal(`"x": no such file or folder`)
@@ -79,5 +99,9 @@ test "a curve that can't be followed is reported, with no partial list" with sce
     result = run_command("states study.json 6,6,0,0,0,0 --at 500")
     expect result.exit_code == 3 and result.stdout == ""
     expect result.stderr.starts_with("pellet: the curve couldn't be followed")
+
+    comparison = run_command("choose study.json 6,6,0,0,0,0")
+    expect comparison.exit_code == 3 and not comparison.stdout.contains("Chosen")
+    expect comparison.stdout.contains("6,6,0,0,0,0 is left out of the choice: the curve couldn't")
   })
 }

@@ -35,6 +35,12 @@ pub fn cells(shape: Shape, placement: Placement, skin: F64, growth: F64) -> List
   })
 }
 
+// How far below the surface the metal begins, and how far below it ends.
+pub fn metal_depths(shape: Shape, placement: Placement) -> (F64, F64) {
+  loaded = zones(shape, placement)
+  (1.0 - loaded[loaded.size - 1].outer, 1.0 - loaded[0].inner)
+}
+
 fn zones(shape: Shape, placement: Placement) -> List<Zone> {
   layers = F64(placement.portions.size)
   outward = placement.portions.reversed()

@@ -17,3 +17,9 @@ test "buried metal is separated from the surface by the empty layers" {
   mesh = cells(shape, placement_of([0, 1]), 1e-6, 0.2)
   expect mesh[mesh.size - 1].resistance.is_near(expected, 1e-6)
 }
+
+test "layers have equal volumes, so a sphere's innermost eighth reaches halfway out" {
+  (top, bottom) = metal_depths(:sphere, placement_of([0, 0, 0, 0, 0, 0, 0, 1]))
+  expect top.is_near(0.5, 1e-12) and bottom == 1.0
+  expect metal_depths(:slab, placement_of([1, 0, 2, 0])) == (0.0, 0.75)
+}

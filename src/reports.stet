@@ -1,7 +1,9 @@
 // The text that each command prints.
 import printf
 import unicode
+import ./choice { Candidate, Choice, Findings }
 import ./curves { Curve }
+import ./mesh
 import ./placements { Placement }
 import ./states { State }
 import ./studies { Study }
@@ -57,6 +59,84 @@ fn turning_point_section(curve: Curve, study: Study) -> Text {
   }
 
   section
+}
+
+pub fn choice_report(study: Study, candidates: [Candidate], chosen: Choice?) -> Text {
+  var parts: List<Text> = [
+    """
+      Compared {candidates.size.with_noun("placement")} of {study.metal.portions.with_noun("portion")} in {operating_range(study)}.
+      The pellet overheats above {study.pellet.max_temperature_k} K.
+      """,
+    candidate_table(candidates, study),
+    """
+      {yield_legend}
+      Low and high yield take the least and the most productive state at each gas temperature,
+      averaged over the operating range.
+      """,
+  ]
+
+  for candidate in candidates {
+    if candidate.outcome is :untraced(reason) {
+      parts.push("Placement {candidate.placement} is left out of the choice: {reason}.")
+    }
+  }
+
+  parts.push(conclusion(chosen, study))
+  paragraphs(parts)
+}
+
+fn conclusion(chosen: Choice?, study: Study) -> Text {
+  best = chosen else return "No placement was found to be safe."
+  """
+    Chosen: {best.placement}, with its metal {depths(best.placement, study)} mm below the surface.
+    It has the greatest low yield of the safe placements.
+    """
+}
+
+fn candidate_table(candidates: [Candidate], study: Study) -> Text {
+  var rows: List<List<Text>> = [
+    [
+      "placement", "depth mm", "verdict", "low yield", "high yield", "peak K", "ignition K",
+      "extinction K",
+    ],
+  ]
+
+  for candidate in candidates {
+    var row: List<Text> = ["{candidate.placement}", depths(candidate.placement, study)]
+    match candidate.outcome {
+      :judged(findings) => row.append(findings_cells(findings))
+      :untraced(_) => row.push("untraced")
+    }
+
+    rows.push(row)
+  }
+
+  unicode.format_table(rows, [:left, :left, :left, :right, :right, :right, :right, :right])
+}
+
+fn findings_cells(findings: Findings) -> List<Text> {
+  var extinctions = findings.extinction_k.map(kelvin)
+  if findings.survives_any_cooling { extinctions.push("never") }
+
+  verdict = findings.verdict
+  [
+    verdict_word(verdict),
+    amount(verdict.mean_yields.lowest),
+    amount(verdict.mean_yields.highest),
+    kelvin(verdict.hottest.peak_k),
+    list_or_dash(findings.ignition_k.map(kelvin)),
+    list_or_dash(extinctions),
+  ]
+}
+
+fn list_or_dash(items: [Text]) -> Text {
+  if items.is_empty() { "-" } else { items.join(",") }
+}
+
+fn depths(placement: Placement, study: Study) -> Text {
+  (top, bottom) = mesh.metal_depths(study.pellet.shape, placement)
+  radius_mm = study.pellet.radius_mm
+  "{(top * radius_mm).to_fixed(3)}-{(bottom * radius_mm).to_fixed(3)}"
 }
 
 fn state_table(listed: [State], study: Study) -> Text {
