@@ -88,35 +88,35 @@ pub fn Model.empty_profile(self, gas_k: F64) -> Profile {
 // of their determinant, which changes at each turning point.
 pub data Line { through: Profile, per_kelvin: Profile, orientation: F64 }
 
-// A node stays at its guess if the next node outward has the conditions `balanced`, and moves by
-// `gain` times any difference from those. At a turning point the gain is huge, so applying it to
-// anything but a small difference would lose the answer in rounding.
-data Link { gain: Matrix, balanced: Vector }
+// A node's correction is `gain × (the next node's correction - drop)`.
+data Link { gain: Matrix, drop: Vector }
 
 // Solves the balances, linearized about `guess`, which is one step of Newton's method. Folding the
 // ladder up from the center, rather than eliminating in a matrix of conductances, loses no digits
-// to cells that are a billionth of the radius wide.
+// to cells that are a billionth of the radius wide. Gains are huge near a turning point, so they're
+// only applied to corrections, whose rounding errors shrink as the guess improves.
 pub fn Model.solve_near(self, guess: Profile) -> Line {
-  var inside = Uptake {}, links = List<Link>(), orientation = 1.0
+  var inside = Uptake {}, extra_flow = zero, links = List<Link>(), orientation = 1.0
   links.reserve(@nodes.size)
   for at, node in @nodes {
     inside.add_reactions(@laws, node.portions, guess.nodes[at])
+    needed = multiply_each(node.resistance, add(inside.rate, extra_flow))
+    drop = subtract(needed, subtract(guess.outside(at), guess.nodes[at]))
     loss = identity.plus(inside.slope.scale_rows(node.resistance))
-    drop = multiply_each(node.resistance, inside.offset)
-    link = Link { gain: loss.inverse(), balanced: add(loss.apply(guess.nodes[at]), drop) }
+    gain = loss.inverse()
     orientation *= loss.determinant().sign()
-    inside.slope = inside.slope.times(link.gain)
-    inside.offset = subtract(inside.offset, inside.slope.apply(drop))
-    links.push(link)
+    inside.slope = inside.slope.times(gain)
+    extra_flow = subtract(extra_flow, inside.slope.apply(drop))
+    links.push(Link { gain, drop })
   }
 
-  var through = Profile { gas_k: guess.gas_k, nodes: List.filled(links.size, zero) }
+  var through = copy guess
   var per_kelvin = Profile { gas_k: 1.0, nodes: List.filled(links.size, zero) }
-  var conditions: Vector = [1.0, 0.0, guess.gas_k], response: Vector = [0.0, 0.0, 1.0]
+  var correction = zero, response: Vector = [0.0, 0.0, 1.0]
   for at, link in reverse links {
-    conditions = add(guess.nodes[at], link.gain.apply(subtract(conditions, link.balanced)))
+    correction = link.gain.apply(subtract(correction, link.drop))
     response = link.gain.apply(response)
-    through.nodes[at] = conditions
+    through.nodes[at] = add(guess.nodes[at], correction)
     per_kelvin.nodes[at] = response
   }
 

@@ -19,6 +19,9 @@ const least_alignment = 0.995
 const newton_tolerance = 1e-7
 const max_newton_iterations = 8
 
+// A search within a step ends once it has narrowed to this fraction of where it began.
+const root_tolerance = 1e-6
+
 // These only stop a search that's getting nowhere. A curve usually takes a few hundred steps.
 const max_steps = 100_000
 const max_root_iterations = 200
@@ -42,9 +45,9 @@ pub fn follow(model: Model, end_k: F64, marks: [F64]) -> List<State> {
     distance = min(distance, stride / here.tangent.largest(temperature))
     if not (distance > 1e-9 * stride) { break }
 
-    if advance(model, here, distance) is some(next) and is_smooth_step(here, next, stride) {
-      found.append(states_within(model, here, Stop { distance, point: next }, marks))
-      here = next
+    if stop_at(model, here, distance) is some(next) and is_smooth_step(here, next.point, stride) {
+      found.append(states_within(model, here, next, marks))
+      here = next.point
       distance *= 1.5
     } else {
       distance /= 2.0
@@ -81,6 +84,10 @@ fn advance(model: Model, from: Point, distance: F64) -> Point? {
   }
 
   none
+}
+
+fn stop_at(model: Model, from: Point, distance: F64) -> Stop? {
+  Stop { distance, point: try advance(model, from, distance) }
 }
 
 fn has_converged(before: Profile, after: Profile) -> Bool {
@@ -148,14 +155,16 @@ fn crossings(model: Model, from: Point, near: Stop, far: Stop, marks: [F64]) -> 
 fn locate(model: Model, from: Point, near: Stop, far: Stop, measure: fn(Point) -> F64) -> Stop {
   var older = near.distance, older_value = measure(near.point)
   var newer = far.distance, newer_value = measure(far.point)
-  tolerance = 1e-9 * (newer_value - older_value).abs()
+  width = newer - older
+  tolerance = root_tolerance * (newer_value - older_value).abs()
   for _ in 0..max_root_iterations {
-    distance = older + (newer - older) * older_value / (older_value - newer_value)
-    point = advance(model, from, distance) else break
-    value = measure(point)
-    if value.abs() <= tolerance or (newer - older).abs() <= 1e-9 * far.distance {
-      return Stop { distance, point }
-    }
+    estimate = older + (newer - older) * older_value / (older_value - newer_value)
+
+    // The balances are singular if the estimate is exactly on a turning point, so then bisect.
+    stop =
+      stop_at(model, from, estimate) else stop_at(model, from, (older + newer) / 2.0) else break
+    value = measure(stop.point)
+    if value.abs() <= tolerance or (newer - older).abs() <= root_tolerance * width { return stop }
 
     if (value > 0.0) == (newer_value > 0.0) {
       older_value /= 2.0
@@ -164,7 +173,7 @@ fn locate(model: Model, from: Point, near: Stop, far: Stop, measure: fn(Point) -
       older_value = newer_value
     }
 
-    newer = distance
+    newer = stop.distance
     newer_value = value
   }
 

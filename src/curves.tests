@@ -46,3 +46,12 @@ test "the ends of the operating range are sampled exactly, and once" {
   expect sampled.size == 11 and sampled[0] == 300.1 and sampled[10] == 700.7
   expect sample_temperatures(Gas { ..gas, high_temperature_k: 300.1 }) == [300.1]
 }
+
+// Random studies found these two, and each once stalled.
+const rounding_noise: Str = embed "../test/studies/rounding_noise.json"
+const singular_turn: Str = embed "../test/studies/singular_turn.json"
+
+test "the curve is followed where the balances are singular, or nearly so" {
+  expect trace_curve(studies.parse(rounding_noise), placement_of([2, 1])).survives_any_cooling()
+  expect trace_curve(studies.parse(singular_turn), placement_of([2])).turning_points().size == 2
+}

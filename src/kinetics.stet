@@ -49,8 +49,8 @@ pub fn RateLaw.rate_constant(self, kelvin: F64) -> F64 {
   if kelvin <= 0.0 { 0.0 } else { (@log_prefactor - @activation_k / kelvin).exp() }
 }
 
-// How fast part of the pellet takes up each condition, as a linear function of the conditions.
-pub data Uptake { slope: Matrix = Matrix { rows: [zero; 3] }, offset: Vector = zero }
+// How fast part of the pellet takes up each condition, and how that changes with the conditions.
+pub data Uptake { rate: Vector = zero, slope: Matrix = Matrix { rows: [zero; 3] } }
 
 // Adds the reactions on some metal, linearized about the conditions in `guess`.
 pub fn Uptake.add_reactions(edit self, laws: [RateLaw], portions: F64, guess: Vector) {
@@ -63,6 +63,6 @@ pub fn Uptake.add_reactions(edit self, laws: [RateLaw], portions: F64, guess: Ve
     gradient[law.consumes] = constant
     gradient[temperature] = constant * guess[law.consumes] * law.activation_k / (kelvin * kelvin)
     @slope = @slope.plus(outer_product(law.uptake, gradient))
-    @offset = add(@offset, scale(law.uptake, -gradient[temperature] * kelvin))
+    @rate = add(@rate, scale(law.uptake, constant * guess[law.consumes]))
   }
 }

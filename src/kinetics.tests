@@ -16,7 +16,7 @@ test "the linearized reactions are exact at the guess, and tangent near it" {
   nearby = add(guess, each(zero, [1e-5, 0.0, 0.0], [0.0, 1e-3, 0.0], [0.0, 0.0, 1e-4]))
   making = 2.0 * laws[0].rate_constant(nearby[2]) * nearby[0]
   decaying = 2.0 * laws[1].rate_constant(nearby[2]) * nearby[1]
-  linear = add(uptake.slope.apply(nearby), uptake.offset)
+  linear = add(uptake.rate, uptake.slope.apply(matrices.subtract(nearby, guess)))
   expect linear[reactant].is_near(making, 1e-7)
   expect linear[product].is_near(decaying - making, 1e-7)
   expect linear[temperature].is_near(-16.0 * making - 12.0 * decaying, 1e-7)

@@ -5,6 +5,11 @@ import ./matrices { Vector, add, scale }
 // serves for a direction in which they all change.
 pub data Profile { gas_k: F64, nodes: List<Vector> }
 
+// The conditions at the next node outward, or else in the gas, which holds no product.
+pub fn Profile.outside(self, node: Int) -> Vector {
+  if node + 1 < @nodes.size { @nodes[node + 1] } else { [1.0, 0.0, @gas_k] }
+}
+
 pub fn Profile.moved(self, direction: Profile, distance: F64) -> Profile {
   Profile {
     gas_k: @gas_k + direction.gas_k * distance,
