@@ -14,6 +14,9 @@ import ./studies { Study }
 // film's.
 data Node { portions: F64, resistance: Vector }
 
+// The study's numbers are each in range, but combine into one that a float can't hold.
+pub data Overflow {}
+
 pub type Model { study: Study, laws: List<RateLaw>, nodes: List<Node> }
 
 // A smaller `growth` makes a finer mesh.
@@ -22,6 +25,7 @@ pub fn Model.new(study: Study, placement: Placement, growth: F64) -> Model {
   hottest_k = hot_end_k(study) + greatest_rise_k(study)
   densest = F64(study.metal.layer_capacity()) * F64(study.metal.layers)
   penetration_depth = 1.0 / (densest * laws.sum(law => law.rate_constant(hottest_k))).sqrt()
+  if not hottest_k.is_finite() or penetration_depth.is_nan() { fail Overflow {} }
 
   var nodes = mesh.cells(study.pellet.shape, placement, penetration_depth / 4.0, growth)
     .map(cell => Node { portions: cell.portions, resistance: [cell.resistance; 3] })

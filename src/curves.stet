@@ -8,13 +8,14 @@ import ./studies { Gas, Study }
 // The states are in the order that the curve passes them, from its cold end to its hot one.
 pub data Curve { states: List<State> }
 
-pub type Untraceable = stalled(gas_k: F64) | unresolved
+pub type Untraceable = stalled(gas_k: F64) | unresolved | overflow
 
 pub Untraceable is Shown {
   fn text(self) -> LogLine {
     match self {
       :stalled(gas_k) => "the curve couldn't be followed beyond gas at {gas_k.round_to(1)} K"
       :unresolved => "the results were still changing on the finest mesh"
+      :overflow => "the study's numbers are too extreme to compute with"
     }
   }
 }
@@ -51,7 +52,7 @@ pub fn trace_curve(study: Study, placement: Placement, also_at_k: F64? = none) -
 }
 
 fn trace_on_mesh(study: Study, placement: Placement, marks: [F64], growth: F64) -> Curve {
-  model = Model(study, placement, growth)
+  model = Model(study, placement, growth) catch _ { fail Untraceable.overflow }
   found = continuation.follow(model, balances.hot_end_k(study), marks) catch Stalled(stall) {
     fail Untraceable.stalled(stall.gas_k)
   }

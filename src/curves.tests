@@ -55,3 +55,14 @@ test "the curve is followed where the balances are singular, or nearly so" {
   expect trace_curve(studies.parse(rounding_noise), placement_of([2, 1])).survives_any_cooling()
   expect trace_curve(studies.parse(singular_turn), placement_of([2])).turning_points().size == 2
 }
+
+test "numbers that overflow are reported, and don't panic" {
+  var study = oxidation()
+  if each(true, false) {
+    study.pellet.radius_mm = 5e-324
+  } else {
+    study.reactions.main.activation_kj_per_mol = 1.7e308
+  }
+
+  expect trace_curve(study, placement_of([6, 6, 0, 0, 0, 0])) fails Untraceable.overflow
+}

@@ -96,6 +96,10 @@ test "wrong input is refused with its reason" with scenarios {
 test "a curve that can't be followed is reported, with no partial list" with scenarios {
   with_tool(() => {
     change_study(`"heat_kj_per_mol": 200`, `"heat_kj_per_mol": 1e308`)
+    stderr = "pellet: the study's numbers are too extreme to compute with\n"
+    expect run_command("trace study.json 6,6,0,0,0,0") == CommandResult { exit_code: 3, stderr }
+
+    change_study(`"rate_per_portion_per_s": 0.03`, `"rate_per_portion_per_s": 1.7e308`)
     result = run_command("states study.json 6,6,0,0,0,0 --at 500")
     expect result.exit_code == 3 and result.stdout == ""
     expect result.stderr.starts_with("pellet: the curve couldn't be followed")
