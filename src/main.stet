@@ -13,14 +13,20 @@ import ./verdicts
 // a JSON file. PLACEMENT is each layer's portions of metal from the surface inward, as in 0,6,6,0.
 type Command =
   | choose(study: cli.File, placement: List<Text>)  // compare these placements, or else every band
-  | trace(study: cli.File, placement: Text)  // follow one placement's curve, and judge it
+  // follow one placement's curve, and judge it
+  | trace(study: cli.File, placement: Text, TraceOptions)
   | states(study: cli.File, placement: Text, StatesOptions)  // list every state at one temperature
+
+data TraceOptions {
+  csv: Bool,  // print the whole curve as CSV, for plotting
+}
 
 data StatesOptions {
   at: Positive,  // the gas temperature
 }
 
 Command is cli.Cli
+TraceOptions is cli.Cli
 StatesOptions is cli.Cli { at as "--at KELVIN" }
 
 table Exit | code: u8 {
@@ -55,11 +61,16 @@ fn choose_placement(study: Study, written_placements: [Text]) -> Exit {
   if chosen is none { :rejected } else { :success }
 }
 
-fn trace_placement(study: Study, written_placement: Str) -> Exit {
+fn trace_placement(study: Study, written_placement: Str, options: TraceOptions) -> Exit {
   placement = placements.parse(written_placement, study.metal)
   curve = trace_curve(study, placement)
   verdict = verdicts.judge(curve, study)
-  Console.print(reports.trace_report(study, placement, curve, verdict))
+  if options.csv {
+    Console.print(reports.curve_csv(curve))
+  } else {
+    Console.print(reports.trace_report(study, placement, curve, verdict))
+  }
+
   if verdict.is_rejected { :rejected } else { :success }
 }
 
@@ -73,7 +84,7 @@ fn list_states(study: Study, written_placement: Str, gas_k: Positive) -> Exit {
 fn run(command: Command) -> Exit {
   match command {
     :choose(file, written) => choose_placement(read_study(file), written)
-    :trace(file, placement) => trace_placement(read_study(file), placement)
+    :trace(file, placement, options) => trace_placement(read_study(file), placement, options)
     :states(file, placement, options) => list_states(read_study(file), placement, options.at)
   }
 }

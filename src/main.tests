@@ -1,4 +1,5 @@
 // These tests run the real main on a simulated machine.
+import csv
 import server/scenarios { CommandResult, run_command, write_file }
 import ./samples { oxidation_json }
 
@@ -56,6 +57,19 @@ test "trace reports the verdict, ignition and extinction" with scenarios {
 
     change_study(`"reactant_mol_per_m3": 8`, `"reactant_mol_per_m3": 30`)
     expect run_command("trace study.json 6,6,0,0,0,0").stdout.contains("cooling won't put it out")
+  })
+}
+
+test "the CSV follows the curve around its turning points" with scenarios {
+  with_tool(() => {
+    lines = run_command("trace study.json 6,6,0,0,0,0 --csv").stdout
+    rows = csv.rows(lines, ',')
+    expect rows[0][..3].join(" ") == "gas_k surface_k peak_k" and rows.all(row => row.size == 6)
+    expect rows.count(row => row[0] == "470") == 3
+
+    var courses = rows[1..].map(row => row[5])
+    courses.dedup()
+    expect courses.join(" ") == "forward ignition backward extinction forward"
   })
 }
 

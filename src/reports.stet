@@ -61,6 +61,18 @@ fn turning_point_section(curve: Curve, study: Study) -> Text {
   section
 }
 
+// The states in the order that the curve passes them, apart from any in gas below absolute zero.
+pub fn curve_csv(curve: Curve) -> Text {
+  var text = "gas_k,surface_k,peak_k,yield_mol_per_m3_s,consumption_mol_per_m3_s,course"
+  for state in curve.states {
+    if state.gas_k <= 0.0 { continue }
+    text.add("\n{state.gas_k},{state.surface_k},{state.peak_k},")
+    text.add("{state.yield},{state.consumption},{state.course.name}")
+  }
+
+  text
+}
+
 pub fn choice_report(study: Study, candidates: [Candidate], chosen: Choice?) -> Text {
   var parts: List<Text> = [
     """
