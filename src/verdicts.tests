@@ -1,5 +1,6 @@
 // The example operates from 470 K to 520 K, and overheats above 700 K.
 import ./samples { is_within, oxidation, placement_of, reaction, sketch, textbook }
+import ./studies { Film, Shape }
 
 test "a state may reach the limit, but not pass it, anywhere in the range" {
   gas_k = each(470.0, 500.0, 520.0)
@@ -44,4 +45,52 @@ test "the mean yield of a slab with no heat is the mean of Thiele's formula" {
 
   mean = judge(curves.trace_curve(study, placement_of([1])), study).mean_yields
   expect is_within(mean.lowest, exact.sum(), 1e-3) and mean.lowest == mean.highest
+}
+
+type Dial = Int where 0 <= it <= 10
+type Loading = Int where 0 <= it <= 2
+
+data Trial {
+  shape: Shape,
+  layers: [Loading; 2],
+  speed: Dial,
+  heat: Dial,
+  decay_speed: Dial?,
+  side_heat: Dial?,
+  film_insulation: Dial?,
+}
+
+fn Trial.portions(self) -> List<Int> { [@layers[0], 1, @layers[1]] }
+
+// The operating range is from 400 K to 600 K.
+fn Trial.study(self) -> Study {
+  var study = textbook(@shape, reaction(0.02 * 2.0.powi(@speed), 20.0, F64(@heat) / 12.0))
+  study.metal = samples.budget_of(@portions())
+  study.gas.low_temperature_k = 400.0
+  study.gas.high_temperature_k = 600.0
+  study.reactions.decay = @decay_speed.map(dial => reaction(0.001 * 2.0.powi(dial), 25.0, 0.3))
+  study.reactions.side = @side_heat.map(dial => reaction(0.01, 30.0, F64(dial - 5) / 10.0))
+  study.film = @film_insulation.map(dial => {
+    Film { mass_transfer_m_per_s: 0.02, heat_transfer_w_per_m2_k: 20.0 / F64(1 + dial) }
+  })
+
+  study
+}
+
+// This looks where the judging didn't, with the limit as tight as the verdict allows.
+test "no state of a safe placement overheats, anywhere in the range" (trial: Trial, position: u8) {
+  set_time_limit(120s)
+  var study = trial.study()
+  gas_k = 400.31 + 0.78 * F64(position)
+  traced = curves.trace_curve(study, placement_of(trial.portions()), also_at_k: gas_k)
+  curve = Curve { states: traced.states.filter(state => state.gas_k != gas_k) }
+  study.pellet.max_temperature_k = judge(curve, study).hottest.peak_k
+  expect not judge(curve, study).is_rejected
+
+  found = traced.states_at(gas_k)
+  expect found.all(state => state.peak_k <= study.pellet.max_temperature_k)
+
+  // On its way from cold to hot, the curve comes forward once more than it goes back.
+  expect found.size == 2 * found.count(state => state.course == :backward) + 1
+  expect found.all(state => 0.0 < state.yield <= state.consumption * (1.0 + 1e-9))
 }
