@@ -13,3 +13,12 @@
 4. No safe placement that was compared yields more than the chosen one.
 5. A hot state isn't missed because the curve only reaches it by way of temperatures outside my range.
 6. Every state that I'm shown balances reaction with diffusion and conduction. If the curve can't be followed, I'm told, and that placement isn't called safe.
+
+## Other rules
+- A peak exactly at the limit doesn't overheat. Verdicts use unrounded temperatures.
+- Unstable states count, both for rejection and for the low and high yields.
+- Portions that don't divide evenly over a band go to its outer layers.
+- A tie in yield goes to the placement that's listed first. Bands are listed shallowest first, and then thinnest first.
+- Turning points are reported even outside the operating range. Each one where the gas stops getting hotter is called an ignition, and each of the others an extinction.
+- If a hot state survives any cooling, its extinction is shown as "never". The CSV then has a gap, where the curve passes through gas below 0 K.
+- `states` accepts a temperature outside the operating range, and says that it's outside.

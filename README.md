@@ -1,3 +1,67 @@
 # Inside a Catalyst Pellet
 
-A command that traces the steady states of a porous catalyst pellet, and chooses how deep to place its metal.
+In a porous catalyst pellet, one gas temperature can have both a cool and a hot steady state. This command follows the curve of those states around its turning points, for each placement of a fixed budget of metal. It reports yield, peak temperature, ignition and extinction, and chooses how deep the metal should go.
+
+## Running it
+
+Build it with `stet build`, which writes tmp/main.
+
+    tmp/main choose examples/oxidation.json                          # compare every band of metal
+    tmp/main choose examples/oxidation.json 0,6,6,0,0,0 0,6,0,0,0,6  # compare just these
+    tmp/main trace examples/oxidation.json 6,6,0,0,0,0               # one placement in detail
+    tmp/main trace examples/oxidation.json 6,6,0,0,0,0 --csv         # its whole curve, to plot
+    tmp/main states examples/oxidation.json 6,6,0,0,0,0 --at 491     # every state in gas at 491 K
+
+The pellet is divided into layers of equal volume. A *placement* gives each layer's portions of metal, from the surface inward. A *band* spreads them evenly over neighboring layers, and `choose` tries every depth and width. Here's part of its report:
+
+    placement    depth mm     verdict   low yield  high yield  peak K  ignition K  extinction K
+    6,6,0,0,0,0  0.000-0.379  rejected      8.459       38.60  1871.7       509.2          32.3
+    2,2,2,2,2,2  0.000-3.000  rejected      5.103       66.31  1835.2       519.4         137.8
+    0,6,6,0,0,0  0.177-0.619  safe          7.106       7.106   604.6           -             -
+    0,0,0,0,6,6  0.920-3.000  safe          2.668       2.668   545.5           -             -
+
+    Chosen: 0,6,6,0,0,0, with its metal 0.177-0.619 mm below the surface.
+
+Yield is the product that leaves, in mol per m³ of pellet per second. Low and high yield take the least and the most productive state at each gas temperature, averaged over the operating range. The safe placement with the greatest low yield is chosen. Ignition and extinction are gas temperatures.
+
+| Exit code | Meaning |
+|-|-|
+| 0 | Done |
+| 1 | `choose` found no safe placement, or `trace` rejected its one |
+| 2 | The command line or the study is wrong |
+| 3 | A curve couldn't be traced. `choose` still compares the others |
+
+## The study
+
+Start from [examples/oxidation.json](examples/oxidation.json). Each name ends with its unit, and every number but a heat has to be above 0.
+
+| Section | What it gives |
+|-|-|
+| `pellet` | The `shape` (`slab`, `cylinder` or `sphere`), its radius (half of a slab's thickness), its effective diffusivity and conductivity, and the temperature above which it overheats |
+| `film` | The transfer coefficients between gas and surface. Leave it out if the surface is at the gas's conditions |
+| `gas` | The reactant's concentration, and the operating range of temperatures |
+| `reactions` | `main` (reactant to product), and optionally `side` (reactant to waste) and `decay` (product to waste). Each is first order, with an activation energy and the heat that it *releases*. Its rate constant is the one at the reference temperature, with one portion of metal spread through the whole pellet |
+| `metal` | The budget of `portions`, the number of `layers`, and optionally `max_per_layer` |
+
+## How it works
+
+The balances of matter and heat are solved on finite volumes (src/mesh.stet, src/balances.stet). Pseudo-arclength continuation follows them from gas too cold to react to gas too hot for a second state, however far outside the operating range that leads (src/continuation.stet). The mesh is refined until two in a row agree to 0.03% in temperature and 0.3% in yield, at eleven temperatures across the range, and on where the curve turns (src/curves.stet). So allow a margin of about that size.
+
+- Only states connected to that curve are found. A closed loop of states apart from it wouldn't be, and "safe" says nothing about one.
+- A state is marked `unstable` where the curve runs backward. Other states aren't tested for stability or oscillation.
+- Of 6,000 widely drawn studies, 5 couldn't be traced or took over 30 seconds. Most take under a second.
+
+## What's proved, and what's tested
+
+Proved, for every input:
+- Every placement that's traced uses exactly the budget of portions, with no layer over its capacity.
+- The list of states at a gas temperature has exactly those that the tracing found there, in order of peak temperature.
+- A placement is rejected exactly when one of the states found in the operating range isn't within the temperature limit.
+- The chosen placement was traced and wasn't rejected, and no safe one that was compared has a greater low yield. If any is safe, one is chosen.
+
+Only tested:
+- Finding the states, and their temperatures and yields. These are compared with Thiele's and Wheeler's formulas, Frank-Kamenetskii's ignition limits, a stirred tank's closed form, and a separate shooting solver.
+- That no state between the computed ones is hotter than the reported peak, on generated studies.
+- That every band is tried, the averaging of yields, and the printed reports.
+
+Checked on every run: the ranges of the study's numbers, the convergence of each state, and the agreement of the two meshes.
