@@ -28,9 +28,10 @@ fn assess(study: Study, placement: Placement) -> Outcome {
   proved require placement.spends(study.metal)
 
   curve = trace_curve(study, placement) catch reason { return :untraced(reason) }
+  verdict = verdicts.judge(curve, study) catch reason { return :untraced(reason) }
   turns = curve.turning_points()
   :judged(Findings {
-    verdict: verdicts.judge(curve, study),
+    verdict,
     ignition_k: turns.filter(turn => turn.course == :ignition).map(turn => turn.gas_k),
     extinction_k: turns.filter(turn => turn.course == :extinction).map(turn => turn.gas_k),
     survives_any_cooling: curve.survives_any_cooling(),
@@ -53,7 +54,7 @@ pub fn choose(candidates: [Candidate]) -> Choice? {
   claim every candidate in candidates {
     if candidate.outcome is :judged(findings) and not findings.verdict.is_rejected {
       result is some(chosen)
-        and not (findings.verdict.mean_yields.lowest > chosen.verdict.mean_yields.lowest)
+        and findings.verdict.mean_yields.lowest <= chosen.verdict.mean_yields.lowest
     }
   }
 

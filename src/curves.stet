@@ -6,7 +6,17 @@ import ./states { State }
 import ./studies { Gas, Study }
 
 // The states are in the order that the curve passes them, from its cold end to its hot one.
-pub data Curve { states: List<State> }
+pub type Curve { pub readonly states: List<State> }
+  // A NaN would slip through every comparison of temperatures or yields.
+  claim every state in @states { state.is_finite() }
+
+pub fn Curve.new(take found: List<State>) -> Curve {
+  claim if succeeds { identical(result.states, found) }
+  claim fails == any state in found { not state.is_finite() }
+
+  if found.any(state => not state.is_finite()) { fail Untraceable.overflow }
+  Curve { states: found }
+}
 
 pub type Untraceable = stalled(gas_k: F64) | unresolved | overflow
 
@@ -57,7 +67,7 @@ fn trace_on_mesh(study: Study, placement: Placement, marks: [F64], growth: F64) 
     fail Untraceable.stalled(stall.gas_k)
   }
 
-  Curve { states: found }
+  Curve(found)
 }
 
 // Evenly spaced gas temperatures, which include both ends of the operating range exactly.
@@ -73,7 +83,7 @@ pub fn sample_temperatures(gas: Gas) -> List<F64> {
 pub fn Curve.states_at(self, gas_k: F64) -> List<State> {
   claim is_permutation(result, @states.filter(state => state.gas_k == gas_k))
   claim every later in 0..result.size {
-    every earlier in 0..later { not (result[later].peak_k < result[earlier].peak_k) }
+    every earlier in 0..later { result[earlier].peak_k <= result[later].peak_k }
   }
 
   @states.filter(state => state.gas_k == gas_k).sorted_by(state => state.peak_k)

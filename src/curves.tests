@@ -1,4 +1,4 @@
-import ./samples { is_within, oxidation, placement_of, reaction, textbook }
+import ./samples { is_within, oxidation, placement_of, reaction, sketch, textbook }
 import ./shooting
 import ./states { Course }
 import ./studies { Film, Shape }
@@ -65,4 +65,10 @@ test "numbers that overflow are reported, and don't panic" {
   }
 
   expect trace_curve(study, placement_of([6, 6, 0, 0, 0, 0])) fails Untraceable.overflow
+}
+
+test "a curve can't hold a temperature or a yield that isn't finite" {
+  broken = each(F64.nan(), F64.infinity())
+  point = each((broken, 600.0, 1.0), (500.0, broken, 1.0), (500.0, 600.0, broken))
+  expect sketch([(470.0, 480.0, 1.0), point]) fails Untraceable.overflow
 }

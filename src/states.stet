@@ -15,6 +15,14 @@ pub data State {
 
 pub fn State.is_turning_point(self) -> Bool { @course is :ignition | :extinction }
 
+pub fn State.is_finite(self) -> Bool {
+  @gas_k.is_finite()
+    and @surface_k.is_finite()
+    and @peak_k.is_finite()
+    and @consumption.is_finite()
+    and @yield.is_finite()
+}
+
 // This is none if the pellet is so cold that the rate is too small to represent.
 pub fn State.selectivity(self) -> F64? {
   if @consumption >= F64.smallest_normal() { @yield / @consumption } else { none }

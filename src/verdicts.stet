@@ -1,5 +1,5 @@
 // Judges one placement by the part of its curve that's in the operating range.
-import ./curves { Curve }
+import ./curves { Curve, Untraceable }
 import ./states { State }
 import ./studies { Gas, Study }
 
@@ -11,19 +11,25 @@ pub type Verdict {
   pub readonly hottest: State,
   pub readonly mean_yields: Yields,
 }
+  claim @mean_yields.lowest.is_finite() and @mean_yields.highest.is_finite()
 
 // Unstable states count too, as the specification asks.
 pub fn judge(curve: Curve, study: Study) -> Verdict {
-  claim result.is_rejected == any state in curve.states {
-    study.gas.low_temperature_k <= state.gas_k <= study.gas.high_temperature_k
-      and not (state.peak_k <= study.pellet.max_temperature_k)
+  claim if succeeds {
+    result.is_rejected == any state in curve.states {
+      study.gas.low_temperature_k <= state.gas_k <= study.gas.high_temperature_k
+        and state.peak_k > study.pellet.max_temperature_k
+    }
   }
+
+  mean = mean_yields(curve, study.gas)
+  if not (mean.lowest.is_finite() and mean.highest.is_finite()) { fail Untraceable.overflow }
 
   operating = curve.states.filter(state => study.gas.operates_at(state.gas_k))
   Verdict {
     is_rejected: operating.any(state => overheats(state, study)),
     hottest: operating.max_by(state => state.peak_k) else panic("a curve crosses the range"),
-    mean_yields: mean_yields(curve, study.gas),
+    mean_yields: mean,
   }
 }
 

@@ -4,7 +4,7 @@ import ./studies { Film, Shape }
 
 test "a state may reach the limit, but not pass it, anywhere in the range" {
   gas_k = each(470.0, 500.0, 520.0)
-  (peak_k, is_rejected) = each((700.0, false), (700.001, true), (F64.nan(), true))
+  (peak_k, is_rejected) = each((700.0, false), (700.001, true))
   curve = sketch([(470.0, 480.0, 1.0), (gas_k, peak_k, 1.0), (520.0, 530.0, 1.0)])
   expect judge(curve, oxidation()).is_rejected == is_rejected
 }
@@ -22,6 +22,11 @@ test "the mean yields jump at the turning points" {
   mean = judge(curve, oxidation()).mean_yields
   expect mean.lowest.is_near(0.8 * 1.0 + 0.2 * 6.0, 1e-12)
   expect mean.highest.is_near(0.2 * 1.0 + 0.8 * 6.0, 1e-12)
+}
+
+test "a mean yield that overflows gives no verdict" {
+  curve = sketch([(470.0, 480.0, -1e308), (520.0, 530.0, 1e308)])
+  expect judge(curve, oxidation()) fails Untraceable.overflow
 }
 
 test "a hot state rejects a placement that never ignites in the range" {
@@ -83,7 +88,7 @@ test "no state of a safe placement overheats, anywhere in the range" (trial: Tri
   var study = trial.study()
   gas_k = 400.31 + 0.78 * F64(position)
   traced = curves.trace_curve(study, placement_of(trial.portions()), also_at_k: gas_k)
-  curve = Curve { states: traced.states.filter(state => state.gas_k != gas_k) }
+  curve = Curve(traced.states.filter(state => state.gas_k != gas_k))
   study.pellet.max_temperature_k = judge(curve, study).hottest.peak_k
   expect not judge(curve, study).is_rejected
 
