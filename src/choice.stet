@@ -18,14 +18,32 @@ pub data Findings {
 pub data Candidate { placement: Placement, outcome: Outcome }
 pub data Choice { placement: Placement, verdict: Verdict }
 
+// It has the verdict on its placement's own curve, and is untraced only if there's no such verdict.
+pub spec fn Candidate.is_true_to(self, study: Study) -> Bool {
+  match @outcome {
+    :judged(findings) => trace_curve(study, @placement) returns curve
+      and verdicts.judge(curve, study) returns verdict
+      and identical(findings.verdict, verdict)
+    :untraced(_) =>
+      not (trace_curve(study, @placement) returns curve and verdicts.judge(curve, study) returns _)
+  }
+}
+
 pub fn assess_all(study: Study, compared: [Placement]) -> List<Candidate> {
   proved require every placement in compared { placement.spends(study.metal) }
+
+  // Each placement has one candidate, in the same order, with that placement's own outcome.
+  claim result.size == compared.size
+  claim every at, candidate in result {
+    candidate.placement == compared[at] and candidate.is_true_to(study)
+  }
 
   parallel.map(compared, placement => Candidate { placement, outcome: assess(study, placement) })
 }
 
 fn assess(study: Study, placement: Placement) -> Outcome {
   proved require placement.spends(study.metal)
+  claim Candidate { placement, outcome: result }.is_true_to(study)
 
   curve = trace_curve(study, placement) catch reason { return :untraced(reason) }
   verdict = verdicts.judge(curve, study) catch reason { return :untraced(reason) }

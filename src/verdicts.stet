@@ -13,13 +13,33 @@ pub type Verdict {
 }
   claim @mean_yields.lowest.is_finite() and @mean_yields.highest.is_finite()
 
+pub spec fn is_in_range(state: State, study: Study) -> Bool {
+  study.gas.low_temperature_k <= state.gas_k <= study.gas.high_temperature_k
+}
+
 // Unstable states count too, as the specification asks.
 pub fn judge(curve: Curve, study: Study) -> Verdict {
   claim if succeeds {
     result.is_rejected == any state in curve.states {
-      study.gas.low_temperature_k <= state.gas_k <= study.gas.high_temperature_k
-        and state.peak_k > study.pellet.max_temperature_k
+      is_in_range(state, study) and state.peak_k > study.pellet.max_temperature_k
     }
+  }
+
+  // The hottest state is one of those in the range, and none of them is hotter.
+  claim if succeeds {
+    is_in_range(result.hottest, study)
+      and any state in curve.states { identical(state, result.hottest) }
+  }
+
+  claim if succeeds {
+    every state in curve.states {
+      if is_in_range(state, study) { state.peak_k <= result.hottest.peak_k }
+    }
+  }
+
+  // The peak that's reported never contradicts the verdict beside it.
+  claim if succeeds {
+    result.is_rejected == (result.hottest.peak_k > study.pellet.max_temperature_k)
   }
 
   mean = mean_yields(curve, study.gas)
@@ -34,6 +54,8 @@ pub fn judge(curve: Curve, study: Study) -> Verdict {
 }
 
 pub fn overheats(state: State, study: Study) -> Bool {
+  claim if state.is_finite() { result == (state.peak_k > study.pellet.max_temperature_k) }
+
   not (state.peak_k <= study.pellet.max_temperature_k)
 }
 
