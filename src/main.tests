@@ -73,6 +73,33 @@ test "the CSV follows the curve around its turning points" with scenarios {
   })
 }
 
+test "choose prints each placement's own findings" with scenarios {
+  with_tool(() => {
+    stdout = """
+      Compared 3 placements of 12 portions in gas from 470 K to 520 K.
+      The pellet overheats above 700 K.
+
+      placement    depth mm     verdict   low yield  high yield  peak K  ignition K  extinction K
+      0,0,0,0,6,6  0.920-3.000  safe          2.668       2.668   545.5           -             -
+      6,6,0,0,0,0  0.000-0.379  rejected      8.459       38.60  1871.7       509.2          32.3
+      0,6,6,0,0,0  0.177-0.619  safe          7.106       7.106   604.6           -             -
+
+      Yield is the product that leaves, in mol per m³ of pellet per second.
+      Low and high yield take the least and the most productive state at each gas temperature,
+      averaged over the operating range.
+
+      Chosen: 0,6,6,0,0,0, with its metal 0.177-0.619 mm below the surface.
+      It has the greatest low yield of the safe placements.
+
+      """
+    expect run_command("choose study.json 0,0,0,0,6,6 6,6,0,0,0,0 0,6,6,0,0,0")
+      == CommandResult { stdout }
+
+    change_study(`"reactant_mol_per_m3": 8`, `"reactant_mol_per_m3": 30`)
+    expect run_command("choose study.json 6,6,0,0,0,0").stdout.contains(" never\n")
+  })
+}
+
 test "choose buries the metal, since the shell that yields more overheats" with scenarios {
   with_tool(() => {
     command = "choose study.json 6,6,0,0,0,0 0,6,6,0,0,0 0,0,0,0,6,6"

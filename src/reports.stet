@@ -12,23 +12,34 @@ import ./verdicts { Verdict }
 const yield_legend = "Yield is the product that leaves, in mol per m³ of pellet per second."
 
 pub fn states_report(study: Study, placement: Placement, curve: Curve, gas_k: F64) -> Text {
+  claim result.ends_with(listing(curve.states_at(gas_k), study))
+
   found = curve.states_at(gas_k)
   aside = if study.gas.operates_at(gas_k) { "" } else { ", which is outside the operating range" }
-  paragraphs([
-    "Placement {placement}: found {found.size.with_noun("steady state")} in gas at {gas_k} K{aside}.",
-    state_table(found, study),
-    yield_legend,
-  ])
+  count = found.size.with_noun("steady state")
+  "Placement {placement}: found {count} in gas at {gas_k} K{aside}.\n\n{listing(found, study)}"
 }
 
 pub fn trace_report(study: Study, placement: Placement, curve: Curve, verdict: Verdict) -> Text {
+  // It ends with all the states at each sampled temperature, in the order of their peaks.
+  claim result.ends_with(
+    listing(curves.sample_temperatures(study.gas).flat_map(gas_k => curve.states_at(gas_k)), study)
+  )
+
   sampled = curves.sample_temperatures(study.gas).flat_map(gas_k => curve.states_at(gas_k))
-  paragraphs([
+  opening = paragraphs([
     verdict_summary(study, placement, verdict),
     turning_point_section(curve, study),
-    "States across the operating range:\n{state_table(sampled, study)}",
-    yield_legend,
+    "States across the operating range:",
   ])
+
+  "{opening}\n{listing(sampled, study)}"
+}
+
+fn listing(listed: [State], study: Study) -> Text {
+  claim result.starts_with(state_table(listed, study))
+
+  "{state_table(listed, study)}\n{yield_legend}"
 }
 
 fn verdict_summary(study: Study, placement: Placement, verdict: Verdict) -> Text {
@@ -74,6 +85,8 @@ pub fn curve_csv(curve: Curve) -> Text {
 }
 
 pub fn choice_report(study: Study, candidates: [Candidate], chosen: Choice?) -> Text {
+  claim result.ends_with(conclusion(chosen, study))
+
   var parts: List<Text> = [
     """
       Compared {candidates.size.with_noun("placement")} of {study.metal.portions.with_noun("portion")} in {operating_range(study)}.
@@ -93,11 +106,15 @@ pub fn choice_report(study: Study, candidates: [Candidate], chosen: Choice?) -> 
     }
   }
 
-  parts.push(conclusion(chosen, study))
-  paragraphs(parts)
+  "{paragraphs(parts)}\n\n{conclusion(chosen, study)}"
 }
 
 fn conclusion(chosen: Choice?, study: Study) -> Text {
+  claim match chosen {
+    some(best) => result.starts_with("Chosen: {best.placement}, ")
+    none => result == "No placement was found to be safe."
+  }
+
   best = chosen else return "No placement was found to be safe."
   """
     Chosen: {best.placement}, with its metal {depths(best.placement, study)} mm below the surface.
@@ -106,6 +123,13 @@ fn conclusion(chosen: Choice?, study: Study) -> Text {
 }
 
 fn candidate_table(candidates: [Candidate], study: Study) -> Text {
+  // Below the headings, each candidate has a row of its own, in the order given.
+  claim any unicode.format_table(rows, _) returned text {
+    result == text
+      and rows.size == candidates.size + 1
+      and every at, candidate in candidates { rows[at + 1] == candidate_row(candidate, study) }
+  }
+
   var rows: List<List<Text>> = [
     [
       "placement", "depth mm", "verdict", "low yield", "high yield", "peak K", "ignition K",
@@ -113,17 +137,23 @@ fn candidate_table(candidates: [Candidate], study: Study) -> Text {
     ],
   ]
 
-  for candidate in candidates {
-    var row: List<Text> = ["{candidate.placement}", depths(candidate.placement, study)]
-    match candidate.outcome {
-      :judged(findings) => row.append(findings_cells(findings))
-      :untraced(_) => row.push("untraced")
-    }
+  rows.append(candidates.map(candidate => candidate_row(candidate, study)))
+  unicode.format_table(rows, [:left, :left, :left, :right, :right, :right, :right, :right])
+}
 
-    rows.push(row)
+fn candidate_row(candidate: Candidate, study: Study) -> List<Text> {
+  // A placement is only called safe if it was traced and wasn't rejected.
+  claim result.size >= 3
+    and (result[2] == "safe")
+      == (candidate.outcome is :judged(findings) and not findings.verdict.is_rejected)
+
+  var row: List<Text> = ["{candidate.placement}", depths(candidate.placement, study)]
+  match candidate.outcome {
+    :judged(findings) => row.append(findings_cells(findings))
+    :untraced(_) => row.push("untraced")
   }
 
-  unicode.format_table(rows, [:left, :left, :left, :right, :right, :right, :right, :right])
+  row
 }
 
 fn findings_cells(findings: Findings) -> List<Text> {
@@ -152,19 +182,27 @@ fn depths(placement: Placement, study: Study) -> Text {
 }
 
 fn state_table(listed: [State], study: Study) -> Text {
-  var rows: List<List<Text>> = [["gas K", "surface K", "peak K", "yield", "selectivity"]]
-  for state in listed {
-    rows.push([
-      kelvin(state.gas_k),
-      kelvin(state.surface_k),
-      kelvin(state.peak_k),
-      amount(state.yield),
-      state.selectivity().map(share => "{(100.0 * share).to_fixed(1)}%") else "-",
-      remarks(state, study).join(", "),
-    ])
+  // Below the headings, each state has a row of its own, in the order given.
+  claim any unicode.format_table(rows, _) returned text {
+    result == text
+      and rows.size == listed.size + 1
+      and every at, state in listed { rows[at + 1] == state_row(state, study) }
   }
 
+  var rows: List<List<Text>> = [["gas K", "surface K", "peak K", "yield", "selectivity"]]
+  rows.append(listed.map(state => state_row(state, study)))
   unicode.format_table(rows, [:right, :right, :right, :right, :right])
+}
+
+fn state_row(state: State, study: Study) -> List<Text> {
+  [
+    kelvin(state.gas_k),
+    kelvin(state.surface_k),
+    kelvin(state.peak_k),
+    amount(state.yield),
+    state.selectivity().map(share => "{(100.0 * share).to_fixed(1)}%") else "-",
+    remarks(state, study).join(", "),
+  ]
 }
 
 fn remarks(state: State, study: Study) -> List<Text> {

@@ -1,0 +1,65 @@
+// These curves are drawn by hand, so that each printed number can be traced to its source.
+import ./samples { oxidation, placement_of }
+import ./states { Course }
+
+fn state(course: Course, gas_k: F64, peak_k: F64, yield: F64) -> State {
+  State { course, gas_k, surface_k: peak_k - 1.0, peak_k, consumption: 10.0, yield }
+}
+
+// At 500 K the curve passes the hottest state second, and two others have the same peak.
+fn tangled() -> Curve {
+  Curve([
+    state(:forward, 500.0, 600.0, 2.0),
+    state(:ignition, 530.0, 650.0, 3.0),
+    state(:backward, 500.0, 800.0, 4.0),
+    state(:extinction, 450.0, 750.0, 5.0),
+    state(:forward, 500.0, 600.0, 1.0),
+    state(:ignition, 540.0, 590.0, 6.0),
+    state(:backward, 500.0, 550.0, 7.0),
+    state(:extinction, -20.0, 560.0, 8.0),
+    state(:forward, 500.0, 700.0, 9.0),
+  ])
+}
+
+test "trace shows every turning point, and every state by its peak and not its place on the curve" {
+  var study = oxidation()
+  study.gas.low_temperature_k = 500.0
+  study.gas.high_temperature_k = 500.0
+  verdict = verdicts.judge(tangled(), study)
+  expect trace_report(study, placement_of([6, 6]), tangled(), verdict) == """
+    Placement 6,6 is rejected in gas from 500 K to 500 K.
+    Hottest state: 800.0 K, in gas at 500.0 K. The limit is 700 K.
+    Mean yield: 1.000 in the least productive states, 9.000 in the most.
+
+    Turning points:
+    gas K  surface K  peak K  yield  selectivity
+    530.0      649.0   650.0  3.000        30.0%  ignition
+    450.0      749.0   750.0  5.000        50.0%  extinction, overheats
+    540.0      589.0   590.0  6.000        60.0%  ignition
+    A hot state survives however cold the gas is, so cooling won't put it out.
+
+    States across the operating range:
+    gas K  surface K  peak K  yield  selectivity
+    500.0      549.0   550.0  7.000        70.0%  unstable
+    500.0      599.0   600.0  2.000        20.0%
+    500.0      599.0   600.0  1.000        10.0%
+    500.0      699.0   700.0  9.000        90.0%
+    500.0      799.0   800.0  4.000        40.0%  unstable, overheats
+
+    Yield is the product that leaves, in mol per m³ of pellet per second.
+    """
+}
+
+test "the CSV has every state in the curve's order, apart from those in gas below 0 K" {
+  expect curve_csv(tangled()) == """
+    gas_k,surface_k,peak_k,yield_mol_per_m3_s,consumption_mol_per_m3_s,course
+    500,599,600,2,10,forward
+    530,649,650,3,10,ignition
+    500,799,800,4,10,backward
+    450,749,750,5,10,extinction
+    500,599,600,1,10,forward
+    540,589,590,6,10,ignition
+    500,549,550,7,10,backward
+    500,699,700,9,10,forward
+    """
+}
