@@ -4,9 +4,9 @@ import io
 import json
 import ./choice
 import ./curves { Untraceable, trace_curve }
-import ./placements
+import ./placements { Placement }
 import ./reports
-import ./studies { Positive, Study }
+import ./studies { Metal, Positive, Study }
 import ./verdicts
 
 // Traces the steady states of a catalyst pellet, and chooses how deep to place its metal. STUDY is
@@ -47,7 +47,32 @@ fn read_study(file: cli.File) -> Study {
   studies.parse(source) catch cause { fail InvalidStudy { file: file.text(), cause } }
 }
 
+spec fn is_as_asked(compared: [Placement], written: [Text], metal: Metal) -> Bool {
+  if written.is_empty() { return compared == placements.bands(metal) }
+  compared.size == written.size and every at, text in written {
+    placements.parse(text, metal) returns placement and compared[at] == placement
+  }
+}
+
 fn choose_placement(study: Study, written_placements: [Text]) -> Exit {
+  // It compares just what was asked for, and prints the choice among all of those.
+  claim if succeeds {
+    any choice.assess_all(assessed, compared) returned candidates {
+      identical(assessed, study)
+        and is_as_asked(compared, written_placements, study.metal)
+        and io.printed()
+          == "{reports.choice_report(study, candidates, choice.choose(candidates))}\n"
+        and result
+          == if candidates.any(candidate => candidate.outcome is :untraced(_)) {
+            Exit.untraced
+          } else if choice.choose(candidates) is none {
+            Exit.rejected
+          } else {
+            Exit.success
+          }
+    }
+  }
+
   compared = if written_placements.is_empty() {
     placements.bands(study.metal)
   } else {
@@ -62,6 +87,22 @@ fn choose_placement(study: Study, written_placements: [Text]) -> Exit {
 }
 
 fn trace_placement(study: Study, written_placement: Str, options: TraceOptions) -> Exit {
+  // It prints this placement's own curve and verdict, and the exit code is that verdict.
+  claim if succeeds {
+    placements.parse(written_placement, study.metal) returns placement
+      and trace_curve(study, placement) returns curve
+      and verdicts.judge(curve, study) returns verdict
+      and result == (if verdict.is_rejected { Exit.rejected } else { Exit.success })
+      and io.printed()
+        == if options.csv {
+          "{reports.curve_csv(curve)}\n"
+        } else {
+          "{reports.trace_report(study, placement, curve, verdict)}\n"
+        }
+  }
+
+  claim if fails { Console.print never called }
+
   placement = placements.parse(written_placement, study.metal)
   curve = trace_curve(study, placement)
   verdict = verdicts.judge(curve, study)
@@ -75,6 +116,15 @@ fn trace_placement(study: Study, written_placement: Str, options: TraceOptions) 
 }
 
 fn list_states(study: Study, written_placement: Str, gas_k: Positive) -> Exit {
+  // The curve is traced as far as this temperature, and has exact states there.
+  claim if succeeds {
+    placements.parse(written_placement, study.metal) returns placement
+      and trace_curve(study.reaching(gas_k), placement, also_at_k: gas_k) returns curve
+      and io.printed() == "{reports.states_report(study, placement, curve, gas_k)}\n"
+  }
+
+  claim if fails { Console.print never called }
+
   placement = placements.parse(written_placement, study.metal)
   curve = trace_curve(study.reaching(gas_k), placement, also_at_k: gas_k)
   Console.print(reports.states_report(study, placement, curve, gas_k))
