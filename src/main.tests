@@ -1,7 +1,8 @@
 // These tests run the real main on a simulated machine.
 import csv
+import json
 import server/scenarios { CommandResult, run_command, write_file }
-import ./samples { oxidation_json }
+import ./samples { oxidation_json, reaction, textbook }
 
 fn with_tool(scene: fn()) {
   scenarios.run(main, autostart: false, files: [("study.json", oxidation_json)], scene)
@@ -148,5 +149,24 @@ test "a curve that can't be followed is reported, with no partial list" with sce
     comparison = run_command("choose study.json 6,6,0,0,0,0")
     expect comparison.exit_code == 3 and not comparison.stdout.contains("Chosen")
     expect comparison.stdout.contains("6,6,0,0,0,0 is left out of the choice: the curve couldn't")
+  })
+}
+
+// At the surface, this reaction's skin is too thin for any mesh. Below an empty layer, diffusion
+// through that layer sets the yield, at exactly 2. The steep rate only keeps the curve short.
+test "choose names an untraced placement, and still picks among the safe ones" with scenarios {
+  with_tool(() => {
+    write_file("study.json", json.encode(textbook(:slab, reaction(1e12, 2000.0), layers: 2)))
+    result = run_command("choose study.json {each("", "0,1 1,0")}")
+    expect result.exit_code == 3 and result.stderr == ""
+    expect result.stdout.contains("\n1,0        0.000-0.500  untraced\n")
+    expect result.stdout.contains("\n0,1        0.500-1.000  safe          2.000       2.000 ")
+    expect result.stdout.ends_with("""
+      Placement 1,0 is left out of the choice: the results were still changing on the finest mesh.
+
+      Chosen: 0,1, with its metal 0.500-1.000 mm below the surface.
+      It has the greatest low yield of the safe placements.
+
+      """)
   })
 }
