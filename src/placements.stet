@@ -14,6 +14,17 @@ pub spec fn Placement.spends(self, metal: Metal) -> Bool {
     and every count in @portions { 0 <= count <= (metal.max_per_layer else metal.portions) }
 }
 
+// Its metal is in just the `width` layers from `depth` inward, as evenly as whole portions allow.
+pub spec fn Placement.is_band(self, metal: Metal, depth: Int, width: Int) -> Bool {
+  width >= 1 and every layer, count in @portions {
+    if depth <= layer < depth + width {
+      metal.portions / width <= count <= metal.portions / width + 1
+    } else {
+      count == 0
+    }
+  }
+}
+
 pub type Misfit =
   | not_counts
   | wrong_layers(given: Int, wanted: Int)
@@ -46,6 +57,7 @@ pub fn parse(text: Str, metal: Metal) -> Placement {
 
 pub fn of(portions: [Int], metal: Metal) -> Placement {
   claim if succeeds { result.spends(metal) and result.portions == portions }
+  claim if (Placement { portions }).spends(metal) { succeeds }
 
   if portions.any(count => count < 0) { fail Misfit.not_counts }
   if portions.size != metal.layers { fail Misfit.wrong_layers(portions.size, metal.layers) }
@@ -63,6 +75,15 @@ pub fn of(portions: [Int], metal: Metal) -> Placement {
 pub fn bands(metal: Metal) -> List<Placement> {
   claim every placement in result { placement.spends(metal) }
 
+  // No band is left out if each of its layers gets some metal, and none gets too much.
+  claim every depth in 0..metal.layers {
+    every width in 1..=min(metal.layers - depth, metal.portions) {
+      if metal.portions <= width * (metal.max_per_layer else metal.portions) {
+        any placement in result { placement.is_band(metal, depth, width) }
+      }
+    }
+  }
+
   var found = List<Placement>()
   for depth in 0..metal.layers {
     for width in 1..=min(metal.layers - depth, metal.portions) {
@@ -79,7 +100,7 @@ pub fn bands(metal: Metal) -> List<Placement> {
 fn band(metal: Metal, depth: Int, width: Int) -> Placement {
   require depth >= 0, 1 <= width <= metal.layers - depth
   require metal.portions.ceil_div(width) <= metal.layer_capacity()
-  claim result.spends(metal)
+  claim result.spends(metal) and result.is_band(metal, depth, width)
 
   share = metal.portions / width
   left_over = metal.portions % width
