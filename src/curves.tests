@@ -1,7 +1,8 @@
+import ./relaxation { Reference }
 import ./samples { is_within, oxidation, placement_of, reaction, sketch, textbook }
 import ./shooting
 import ./states { Course }
-import ./studies { Film, Shape }
+import ./studies { Film, Reaction, Shape }
 
 test "Weisz and Hicks's hot pellet has the three states that shooting finds" {
   shape = each(Shape.all)
@@ -20,6 +21,60 @@ test "Weisz and Hicks's hot pellet has the three states that shooting finds" {
     expect state.peak_k.is_near(expected[at].peak_k, 0.1)
     expect is_within(state.yield, expected[at].consumption, 1e-3)
   }
+}
+
+// The tolerances are those that README.md tells the user to allow.
+fn expect_balanced(state: State, reference: Reference) {
+  expected = reference.with_surface_at(state.surface_k)
+  expect state.gas_k.is_near(expected.gas_k, 3e-4 * state.peak_k)
+  expect is_within(state.peak_k - state.surface_k, expected.peak_k - state.surface_k, 3e-3)
+  expect is_within(state.consumption, expected.consumption, 3e-3)
+  expect is_within(state.yield, expected.yield, 3e-3)
+}
+
+test "the example's cool, unstable and hot states are those that relaxation finds" {
+  (portions, count) =
+    each(([6, 6, 0, 0, 0, 0], 3), ([2, 2, 2, 2, 2, 2], 3), ([0, 6, 6, 0, 0, 0], 1))
+  curve = trace_curve(oxidation(), placement_of(portions))
+  reference = Reference(oxidation(), portions)
+  expect curve.states_at(490.0).size == count
+  for state in curve.states_at(490.0) + curve.states_at(520.0) { expect_balanced(state, reference) }
+
+  // The reference looks for states by itself, with the surface anywhere from 480 K to 3,500 K.
+  var sides =
+    List.filled_by(50, at => reference.with_surface_at(480.0 * 1.0415.powi(at)).gas_k > 490.0)
+  sides.dedup()
+  expect sides.size - 1 == count
+}
+
+test "the example ignites and goes out where relaxation's curve turns" {
+  reference = Reference(oxidation(), [6, 6, 0, 0, 0, 0])
+  turns = trace_curve(oxidation(), placement_of([6, 6, 0, 0, 0, 0])).turning_points()
+  expect turns.map(turn => turn.course) == [Course.ignition, Course.extinction]
+  for turn in turns {
+    expect_balanced(turn, reference)
+    gas_k = reference.with_surface_at(turn.surface_k).gas_k
+    for factor in [0.999, 1.001] {
+      beside_k = reference.with_surface_at(factor * turn.surface_k).gas_k
+      expect (beside_k < gas_k) == (turn.course == :ignition)
+    }
+  }
+}
+
+test "with a film and all three reactions, each shape's states are those that relaxation finds" {
+  var study = oxidation()
+  study.pellet.shape = each(Shape.all)
+  study.metal = samples.budget_of([2, 0, 3])
+  study.reactions.side = Reaction {
+    rate_per_portion_per_s: 0.001,
+    activation_kj_per_mol: 115.0,
+    heat_kj_per_mol: each(400.0, -20.0),
+  }
+
+  found = trace_curve(study, placement_of([2, 0, 3])).states_at(470.0)
+  expect found.size == 3
+  reference = Reference(study, [2, 0, 3])
+  for state in found { expect_balanced(state, reference) }
 }
 
 test "a hot state is found when both turning points are outside the operating range" {
