@@ -66,6 +66,27 @@ test "a mark just inside a turning point has three states, and one just outside 
   expect curve.count(state => state.gas_k == turn.gas_k - inward) == 1
 }
 
+// In these pellets the peak has a maximum on an unstable branch, as the center runs out of
+// reactant.
+test "no state between two that the steps find is hotter than both" {
+  (shape, arrhenius) = each((Shape.cylinder, 30.0), (Shape.sphere, 20.0), (Shape.sphere, 30.0))
+  study = textbook(shape, reaction(0.3, arrhenius, 0.8))
+  marks = List.filled_by(800, at => 300.13 + F64(at) / 4.0)
+  curve = curve_of(study, marks)
+  stepped = List.filled_by(curve.size, at => at).filter(at => not marks.has(curve[at].gas_k))
+  var summits = 0
+  for step in 1..stepped.size - 1 {
+    (before, here, after) = (stepped[step - 1], stepped[step], stepped[step + 1])
+    hotter_end_k = max(curve[before].peak_k, curve[here].peak_k)
+    expect curve[before..here].all(state => state.peak_k <= hotter_end_k)
+    if curve[before].peak_k < curve[here].peak_k and curve[after].peak_k < curve[here].peak_k {
+      summits += 1
+    }
+  }
+
+  expect summits == 1
+}
+
 test "a reaction that absorbs heat has no turning points, and is hottest at the surface" {
   for state in curve_of(textbook(:sphere, reaction(3.0, 20.0, -0.3))) {
     expect state.course == :forward and state.peak_k.is_near(state.gas_k, 1e-9)

@@ -39,6 +39,24 @@ test "a hot state rejects a placement that never ignites in the range" {
   expect verdict.mean_yields == Yields { lowest: cool.yield, highest: hot.yield }
 }
 
+// As the gas warms, the shell starves the core that was alight, so the peak rises and then falls.
+test "a placement is rejected if it only overheats between two steps" {
+  film = Film { mass_transfer_m_per_s: 1e-3, heat_transfer_w_per_m2_k: 1e3 }
+  placement = placement_of([1, 0, 0, 9])
+  var study = Study { ..textbook(:slab, reaction(0.1, 20.0, 1.6)), film }
+  study.metal = samples.budget_of(placement.portions)
+  study.gas = Gas { ..study.gas, low_temperature_k: 540.0, high_temperature_k: 580.0 }
+
+  curve = curves.trace_curve(study, placement)
+  expect judge(curve, study).hottest.gas_k.is_near(558.68, 0.05)
+
+  gas_k = each(558.6, 558.8)
+  [nearby] = curves.trace_curve(study, placement, also_at_k: gas_k).states_at(gas_k)
+    else panic("expected one state")
+  study.pellet.max_temperature_k = nearby.peak_k
+  expect judge(curve, study).is_rejected
+}
+
 test "the mean yield of a slab with no heat is the mean of Thiele's formula" {
   var study = textbook(:slab, reaction(each(0.001, 1.0)))
   study.gas.high_temperature_k = 700.0
