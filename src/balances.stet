@@ -66,15 +66,27 @@ pub fn hot_end_k(study: Study) -> F64 {
 // change their own rates by 1%. The curve has no turning point before it gets there.
 pub fn Model.cold_end_k(self) -> F64 {
   exposure = F64(@study.metal.portions) * @nodes.sum(node => node.resistance[reactant])
-  feedback = greatest_rise_k(@study) * steepest_activation_k(@laws)
+  rise = greatest_rise_k(@study)
+  feedback = rise * steepest_activation_k(@laws)
   var gas_k: F64 = @study.gas.low_temperature_k
   while gas_k > F64.smallest_normal() {
     conversion = exposure * @laws.sum(law => law.rate_constant(gas_k))
-    if conversion * max(1.0, feedback / (gas_k * gas_k)) < 0.01 { break }
+    colder_feedback = exposure * rise * @laws.sum(law => steepest_slope_below(law, gas_k))
+    if conversion * max(1.0, feedback / (gas_k * gas_k)) < 0.01 and colder_feedback < 0.01 { break }
     gas_k *= 0.95
   }
 
   gas_k
+}
+
+// The reports couldn't tell a colder turning point from 0 K.
+const coldest_turn_k = 0.1
+
+// The most that a rate constant grows per kelvin, at this temperature or a colder one. Its slope is
+// greatest at half its activation temperature, so a gentle reaction gets steeper as it cools.
+fn steepest_slope_below(law: RateLaw, gas_k: F64) -> F64 {
+  kelvin = min(gas_k, max(law.activation_k / 2.0, coldest_turn_k))
+  law.rate_constant(kelvin) * law.activation_k / (kelvin * kelvin)
 }
 
 // The warming that multiplies the most sensitive rate constant by e.

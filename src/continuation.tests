@@ -92,3 +92,13 @@ test "a reaction that absorbs heat has no turning points, and is hottest at the 
     expect state.course == :forward and state.peak_k.is_near(state.gas_k, 1e-9)
   }
 }
+
+test "a reaction that hardly depends on temperature still has its ignition found" {
+  var study = textbook(:slab, reaction(0.09, 0.02, 20.0))
+  [ignition, extinction] = turns_of(study) else panic("expected two turning points")
+  expect ignition.gas_k.is_near(1.9, 0.05) and extinction.gas_k < 0.0
+
+  // An activation energy that stands in for 0 doesn't send the search down toward 0 K.
+  study.reactions.main.activation_kj_per_mol = 1e-100
+  expect curve_of(study)[0].gas_k == 500.0
+}
