@@ -68,7 +68,10 @@ fn first_point(model: Model) -> Point {
 // steep that it's frozen, and the upper one for a reaction that hardly depends on temperature.
 fn stride_k(model: Model, point: Point) -> F64 {
   peak_k = point.profile.peak_k()
-  rate_change_per_step * min(max(model.e_folding_k(peak_k), peak_k / 100.0), peak_k / 2.0)
+
+  // In gas far below 0 K, the nodes that move the most are those where nothing reacts.
+  frozen_k = max(peak_k, -point.profile.gas_k) / 100.0
+  rate_change_per_step * min(max(model.e_folding_k(peak_k), frozen_k), peak_k / 2.0)
 }
 
 // Moves along the tangent, and then returns to the curve at right angles to it.

@@ -1,5 +1,5 @@
 import ./samples { is_within, placement_of, reaction, textbook }
-import ./studies { Film, Shape, Study }
+import ./studies { Film, Reaction, Shape, Study }
 
 fn curve_of(study: Study, marks: [F64] = []) -> List<State> {
   follow(Model(study, placement_of([1]), 0.1), balances.hot_end_k(study), marks)
@@ -101,4 +101,66 @@ test "a reaction that hardly depends on temperature still has its ignition found
   // An activation energy that stands in for 0 doesn't send the search down toward 0 K.
   study.reactions.main.activation_kj_per_mol = 1e-100
   expect curve_of(study)[0].gas_k == 500.0
+}
+
+// The main reaction absorbs so much heat that the gas is near 20,000 K before its product ignites.
+test "an ignition is found even at nearly the greatest rise above the pellet's temperature" {
+  var study = stirred_tank(0.0)
+  study.reactions.main = reaction(0.1, 2.0, -40.0)
+  study.reactions.decay = reaction(1e-4, 20.0, 0.6)
+  [ignition, extinction] = turns_of(study) else panic("expected two turning points")
+  expect ignition.gas_k.is_near(20_421.7, 0.5) and extinction.gas_k.is_near(20_291.3, 0.5)
+}
+
+// This is the margin that the hot end rests on, whether the reaction warms the pellet or cools it.
+test "in gas at the hot end, a tank's own heat can't change its rate by more than a factor of e" {
+  rise_k = each(150.0, 2000.0, 50_000.0)
+  end_k = balances.hot_end_k(stirred_tank(rise_k))
+  expect 10_000.0 * (1.0 / end_k - 1.0 / (end_k + rise_k)) <= 1.0
+  expect end_k > rise_k and 10_000.0 * (1.0 / (end_k - rise_k) - 1.0 / end_k) <= 1.0
+}
+
+type Dial = Int where 0 <= it <= 10
+
+data Setting { speed: Dial, steepness: Dial, heat: Dial }
+
+// From hardly depending on temperature to steep, and from absorbing much heat to releasing it.
+fn Setting.reaction(self) -> Reaction {
+  prater = [-20.0, -2.0, -0.3, 0.0, 0.05, 0.2, 0.5, 1.0, 2.0, 5.0, 20.0][@heat]
+  reaction(3e-4 * 2.5.powi(@speed), 30.0 / 2.0.powi(@steepness), prater)
+}
+
+test "the curve doesn't turn beyond either of its ends" (
+  shape: Shape,
+  is_buried: Bool,
+  main: Setting,
+  decay: Setting?,
+  insulation: Dial?,
+) {
+  set_time_limit(120s)
+  var study = textbook(shape, main.reaction(), layers: 2)
+  study.reactions.decay = decay.map(setting => setting.reaction())
+  study.film = insulation.map(dial => {
+    Film { mass_transfer_m_per_s: 0.002, heat_transfer_w_per_m2_k: 8.0 / F64(1 + dial) }
+  })
+
+  placement = placement_of(if is_buried { [0, 1] } else { [1, 0] })
+  cold_k = Model(study, placement, 0.4).cold_end_k()
+  hot_k = balances.hot_end_k(study)
+  colder_k = min(0.8 * cold_k, 10_000.0 / 2.0.powi(main.steepness) / 30.0)
+  curve = follow(Model(study.reaching(colder_k), placement, 0.4), 3.0 * hot_k, [])
+
+  start = curve.find_where(state => state.gas_k >= cold_k) else panic("it passes the cold end")
+  end = curve.find_where(state => state.gas_k > hot_k) else panic("it passes the hot end")
+  expect (curve[..=start] + curve[end..]).all(state => state.course == :forward)
+}
+
+// The generated test found this one, which once ran out of steps.
+test "the curve is followed through gas far below 0 K, around a core that's barely above it" {
+  set_time_limit(120s)
+  var study = textbook(:slab, reaction(2.861, 0.0293, 20.0), layers: 2)
+  study.reactions.decay = reaction(3e-4, 30.0, -20.0)
+  curve = follow(Model(study, placement_of([1, 0]), 0.4), 500.0, [500.0])
+  expect curve.any(state => state.gas_k < -1000.0)
+  expect curve.count(state => state.gas_k == 500.0) == 1
 }
