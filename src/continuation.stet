@@ -36,9 +36,16 @@ data Stop { distance: F64, point: Point }
 // than `end_k`. Among them are each turning point, each maximum of the peak temperature, and every
 // state whose gas temperature is one of the `marks`, which have to differ from each other.
 pub fn follow(model: Model, end_k: F64, marks: [F64]) -> List<State> {
+  // A curve that stalls on the way is never passed off as a whole one.
+  claim if succeeds {
+    any state in result { state.gas_k > end_k }
+  }
+
   var here = first_point(model), distance = F64.infinity()
   var found: List<State> = [here.state(model)]
   for _ in 0..max_steps {
+    invariant any state in found { identical(state.gas_k, here.profile.gas_k) }
+
     if here.profile.gas_k > end_k { return found }
 
     stride = stride_k(model, here)
@@ -123,6 +130,10 @@ fn may_hide_turns(from: Point, to: Point, mean_slope: F64) -> Bool {
 
 // Returns the notable states that a step passes, in order, and then the state at its end.
 fn states_within(model: Model, from: Point, end: Stop, marks: [F64]) -> List<State> {
+  claim if succeeds {
+    any state in result { identical(state.gas_k, end.point.profile.gas_k) }
+  }
+
   start = Stop { distance: 0.0, point: from }
   var found = List<(F64, State)>()
   if from.course() == end.point.course() {

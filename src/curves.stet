@@ -46,6 +46,13 @@ const range_divisions = 10
 pub fn trace_curve(study: Study, placement: Placement, also_at_k: F64? = none) -> Curve {
   proved require placement.spends(study.metal)
 
+  // The curve was followed all the way to its hot end, which is never inside the operating range.
+  claim if succeeds {
+    any state in result.states {
+      state.gas_k > balances.hot_end_k(study) and state.gas_k > study.gas.high_temperature_k
+    }
+  }
+
   samples = sample_temperatures(study.gas)
   var marks = copy samples
   if also_at_k is some(gas_k) { marks.push_unique(gas_k) }
