@@ -115,7 +115,11 @@ test "an ignition is found even at nearly the greatest rise above the pellet's t
 // This is the margin that the hot end rests on, whether the reaction warms the pellet or cools it.
 test "in gas at the hot end, a tank's own heat can't change its rate by more than a factor of e" {
   rise_k = each(150.0, 2000.0, 50_000.0)
-  end_k = balances.hot_end_k(stirred_tank(rise_k))
+  var study = stirred_tank(rise_k)
+
+  // It's the steepest that counts.
+  if each(false, true) { study.reactions.side = reaction(1e-4, 2.0) }
+  end_k = balances.hot_end_k(study)
   expect 10_000.0 * (1.0 / end_k - 1.0 / (end_k + rise_k)) <= 1.0
   expect end_k > rise_k and 10_000.0 * (1.0 / (end_k - rise_k) - 1.0 / end_k) <= 1.0
 }

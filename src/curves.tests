@@ -95,6 +95,28 @@ test "a hot state is found even if no cooling puts it out" {
   expect curve.states_at(300.0).size == 3
 }
 
+// A state in gas at 500 K, and then an ignition.
+fn igniting(peak_k: F64 = 1000.0, yield: F64 = 1.0, ignition_k: F64 = 600.0) -> List<State> {
+  var found = copy sketch([(500.0, peak_k, yield), (ignition_k, 1000.0, 1.0)]).states
+  found[1].course = :ignition
+  found
+}
+
+test "two meshes agree to 0.03% in temperature and 0.3% in yield, and on what states there are" {
+  agreeing = igniting(peak_k: 1000.29, yield: 1.0029, ignition_k: 600.29)
+  expect Curve(igniting()).agrees_with(Curve(agreeing), [500.0])
+
+  differing = each(
+    igniting(peak_k: 1000.31),
+    igniting(yield: 1.0031),
+    igniting(ignition_k: 600.31),
+    igniting() + igniting()[..1],
+    igniting() + igniting()[1..],
+  )
+  expect not Curve(igniting()).agrees_with(Curve(differing), [500.0])
+  expect not Curve(differing).agrees_with(Curve(igniting()), [500.0])
+}
+
 test "the ends of the operating range are sampled exactly, and once" {
   gas = Gas { reactant_mol_per_m3: 1.0, low_temperature_k: 300.1, high_temperature_k: 700.7 }
   sampled = sample_temperatures(gas)
