@@ -1,4 +1,5 @@
 // The example operates from 470 K to 520 K, and overheats above 700 K.
+import ./relaxation { Reference, Solution }
 import ./samples { is_within, oxidation, placement_of, reaction, sketch, textbook }
 import ./studies { Film, Shape }
 
@@ -68,6 +69,30 @@ test "the mean yield of a slab with no heat is the mean of Thiele's formula" {
 
   mean = judge(curves.trace_curve(study, placement_of([1])), study).mean_yields
   expect is_within(mean.lowest, exact.sum(), 1e-3) and mean.lowest == mean.highest
+}
+
+// The area under a branch's yield, between two gas temperatures, by the trapezoid rule.
+fn area_under(branch: [Solution], from_k: F64, to_k: F64) -> F64 {
+  var area = 0.0
+  for at in 1..branch.size {
+    (before, after) = (branch[at - 1], branch[at])
+    width = min(after.gas_k, to_k) - max(before.gas_k, from_k)
+    if width > 0.0 { area += width * (before.yield + after.yield) / 2.0 }
+  }
+
+  area
+}
+
+// The cool state yields the least until it ignites, and after that the hot one is the only state.
+test "the example's low yield is the mean along relaxation's cool and hot branches" {
+  reference = Reference(oxidation(), [6, 6, 0, 0, 0, 0])
+  cool = List.filled_by(70, at => reference.with_surface_at(470.0 + F64(at)))
+  hot = List.filled_by(20, at => reference.with_surface_at(1855.0 + F64(at)))
+  ignition_k = cool.map(state => state.gas_k).max() else panic("it has states")
+  area = area_under(cool, 470.0, ignition_k) + area_under(hot, ignition_k, 520.0)
+
+  curve = curves.trace_curve(oxidation(), placement_of([6, 6, 0, 0, 0, 0]))
+  expect is_within(judge(curve, oxidation()).mean_yields.lowest, area / 50.0, 3e-3)
 }
 
 type Dial = Int where 0 <= it <= 10
