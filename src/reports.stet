@@ -21,19 +21,16 @@ pub fn states_report(study: Study, placement: Placement, curve: Curve, gas_k: F6
 }
 
 pub fn trace_report(study: Study, placement: Placement, curve: Curve, verdict: Verdict) -> Text {
+  claim result.starts_with(verdict_summary(study, placement, verdict))
+
   // It ends with all the states at each sampled temperature, in the order of their peaks.
   claim result.ends_with(
     listing(curves.sample_temperatures(study.gas).flat_map(gas_k => curve.states_at(gas_k)), study)
   )
 
   sampled = curves.sample_temperatures(study.gas).flat_map(gas_k => curve.states_at(gas_k))
-  opening = paragraphs([
-    verdict_summary(study, placement, verdict),
-    turning_point_section(curve, study),
-    "States across the operating range:",
-  ])
-
-  "{opening}\n{listing(sampled, study)}"
+  middle = paragraphs([turning_point_section(curve, study), "States across the operating range:"])
+  "{verdict_summary(study, placement, verdict)}\n\n{middle}\n{listing(sampled, study)}"
 }
 
 fn listing(listed: [State], study: Study) -> Text {
@@ -43,6 +40,12 @@ fn listing(listed: [State], study: Study) -> Text {
 }
 
 fn verdict_summary(study: Study, placement: Placement, verdict: Verdict) -> Text {
+  claim if verdict.is_rejected {
+    result.starts_with("Placement {placement} is rejected ")
+  } else {
+    result.starts_with("Placement {placement} is safe ")
+  }
+
   (hottest, mean) = (verdict.hottest, verdict.mean_yields)
   limit_k = study.pellet.max_temperature_k
   """
@@ -85,14 +88,10 @@ pub fn curve_csv(curve: Curve) -> Text {
 }
 
 pub fn choice_report(study: Study, candidates: [Candidate], chosen: Choice?) -> Text {
+  claim result.starts_with(comparison(candidates, study))
   claim result.ends_with(conclusion(chosen, study))
 
   var parts: List<Text> = [
-    """
-      Compared {candidates.size.with_noun("placement")} of {study.metal.portions.with_noun("portion")} in {operating_range(study)}.
-      The pellet overheats above {study.pellet.max_temperature_k} K.
-      """,
-    candidate_table(candidates, study),
     """
       {yield_legend}
       Low and high yield take the least and the most productive state at each gas temperature,
@@ -106,7 +105,18 @@ pub fn choice_report(study: Study, candidates: [Candidate], chosen: Choice?) -> 
     }
   }
 
-  "{paragraphs(parts)}\n\n{conclusion(chosen, study)}"
+  "{comparison(candidates, study)}\n{paragraphs(parts)}\n\n{conclusion(chosen, study)}"
+}
+
+fn comparison(candidates: [Candidate], study: Study) -> Text {
+  claim result.ends_with(candidate_table(candidates, study))
+
+  """
+    Compared {candidates.size.with_noun("placement")} of {study.metal.portions.with_noun("portion")} in {operating_range(study)}.
+    The pellet overheats above {study.pellet.max_temperature_k} K.
+
+    {candidate_table(candidates, study)}
+    """
 }
 
 fn conclusion(chosen: Choice?, study: Study) -> Text {
