@@ -21,4 +21,5 @@
 - A tie in yield goes to the placement that's listed first. Bands are listed shallowest first, and then thinnest first.
 - Turning points are reported even outside the operating range, but one in gas below 0.1 K may be missed. Each one where the gas stops getting hotter is called an ignition, and each of the others an extinction.
 - If a hot state survives any cooling, its extinction is shown as "never". The CSV then has a gap, where the curve passes through gas below 0 K.
+- A placement is untraced if any temperature or rate on its curve is too large to represent, even outside the operating range.
 - `states` accepts a temperature outside the operating range, and says that it's outside.

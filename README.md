@@ -53,15 +53,19 @@ The balances of matter and heat are solved on finite volumes (src/mesh.stet, src
 
 ## What's proved, and what's tested
 
+The proofs are about the states that the solver finds. That it finds the right ones is only tested. They cover runs that finish, and don't rule out a panic or running out of memory.
+
 Proved, for every input:
-- Every placement that's traced uses exactly the budget of portions, with no layer over its capacity.
-- The list of states at a gas temperature has exactly those that the tracing found there, in order of peak temperature.
-- A placement is rejected exactly when one of the states found in the operating range isn't within the temperature limit.
-- The chosen placement was traced and wasn't rejected, and no safe one that was compared has a greater low yield. If any is safe, one is chosen.
+- **The budget.** Every placement that's traced uses exactly the budget of portions, with no layer over its capacity. `choose` compares just the placements that you give it, or else every band that can hold the metal. Reading a placement's text, and spreading its metal over the mesh, are only tested.
+- **The states.** `states` prints a row for each state found at your temperature, in order of peak temperature, and no other rows. `trace` does so for each temperature that it samples. Which temperatures those are, what's written in a row, the table of turning points and the CSV's lines are only tested.
+- **The verdict.** A placement is rejected exactly when a state found in the operating range is above the limit. Its hottest state is one of those in the range, and none of them is hotter. `trace`'s exit code gives that verdict, and so does the first line of its report.
+- **The choice.** `choose` prints a row for each placement that it compares, which says "safe" only if that placement's own curve was traced and wasn't rejected. The placement that it names is a safe one, and no safe one has a greater low yield. If any is safe, one is named. Working out the yields, breaking ties and the rest of a row are only tested.
+- **A curve that can't be followed.** Only a curve that got as far as its hot end, which is at or above the top of the operating range, is judged or listed. Otherwise `trace` and `states` print no report, and `choose` leaves that placement out of the choice.
 
 Only tested:
-- Finding the states, and their temperatures and yields. These are compared with Thiele's and Wheeler's formulas, Frank-Kamenetskii's ignition limits, a stirred tank's closed form, and a separate shooting solver.
-- That no state between the computed ones is hotter than the reported peak, on generated studies.
-- That every band is tried, the averaging of yields, and the printed reports.
+- The states' temperatures and yields, and the turning points. These are compared with Thiele's and Wheeler's formulas, Frank-Kamenetskii's ignition limits, a stirred tank's closed form, and two separate solvers. One has a single reaction and no film (src/shooting.tests). The other has a film and all three reactions, and checks the example's hot states and a mean yield across its ignition (src/relaxation.tests). Neither covers several reactions in a pellet that has several states even with its surface temperature fixed.
+- That no state between the computed ones is hotter than the reported peak, on generated studies and on pellets whose peak has a maximum between two steps.
+- That the curve doesn't turn beyond either of its ends, on generated studies that are followed further both ways.
+- Reading the command line and the study, and the messages and exit codes for errors.
 
-Checked on every run: the ranges of the study's numbers, the convergence of each state, and the agreement of the two meshes.
+Checked on every run: the ranges of the study's numbers, the convergence of each state, and that every state and mean yield is a finite number. So is the agreement of the two meshes, but only at the eleven temperatures and on the gas temperatures where the curve turns. Other states, such as those outside the range in the CSV, may be less accurate.
