@@ -117,6 +117,53 @@ test "two meshes agree to 0.03% in temperature and 0.3% in yield, and on what st
   expect not Curve(differing).agrees_with(Curve(igniting()), [500.0])
 }
 
+type Level = Int where 0 <= it <= 2
+
+// In hundredths of a percent for a temperature, and in tenths of a percent for a yield.
+type MeshError = Int where -2 <= it <= 2
+
+// One state, and how far off a coarser mesh has it. With so few levels, ties are common.
+data Sighting {
+  gas: Level,
+  peak: Level,
+  yield: Level,
+  peak_error: MeshError,
+  yield_error: MeshError,
+}
+
+const sighted_gas_k = [400.0, 500.0, 600.0]
+
+fn Sighting.on_fine_mesh(self) -> State {
+  gas_k = sighted_gas_k[@gas]
+  State {
+    course: :forward,
+    gas_k,
+    surface_k: gas_k,
+    peak_k: [700.0, 1200.0, 1200.1][@peak],
+    consumption: 10.0,
+    yield: F64(1 + @yield),
+  }
+}
+
+fn Sighting.on_coarse_mesh(self) -> State {
+  var state = @on_fine_mesh()
+  state.peak_k *= 1.0 + 1e-4 * F64(@peak_error)
+  state.yield *= 1.0 + 1e-3 * F64(@yield_error)
+  state
+}
+
+test "two meshes agree just when every state is within the margin, however alike the states are" (
+  sightings: [Sighting; 5],
+) {
+  fine = Curve(sightings.map(sighting => sighting.on_fine_mesh()))
+  var coarse = sightings.map(sighting => sighting.on_coarse_mesh())
+  expect fine.agrees_with(Curve(coarse), sighted_gas_k)
+
+  edit stray = coarse[each(0..5)]
+  if each(true, false) { stray.peak_k *= 1.0006 } else { stray.yield *= 1.006 }
+  expect not fine.agrees_with(Curve(coarse), sighted_gas_k)
+}
+
 test "the ends of the operating range are sampled exactly, and once" {
   gas = Gas { reactant_mol_per_m3: 1.0, low_temperature_k: 300.1, high_temperature_k: 700.7 }
   sampled = sample_temperatures(gas)
