@@ -93,7 +93,12 @@ pub fn Curve.states_at(self, gas_k: F64) -> List<State> {
     every earlier in 0..later { result[earlier].peak_k <= result[later].peak_k }
   }
 
-  @states.filter(state => state.gas_k == gas_k).sorted_by(state => state.peak_k)
+  @passes_through(gas_k).sorted_by(state => state.peak_k)
+}
+
+// The same states, in the order that the curve passes them.
+fn Curve.passes_through(self, gas_k: F64) -> List<State> {
+  @states.filter(state => state.gas_k == gas_k)
 }
 
 // The turning points above absolute zero, in the order that the curve passes them.
@@ -104,9 +109,13 @@ pub fn Curve.turning_points(self) -> List<State> {
 // Whether there's a hot state that keeps itself alight however cold the gas is.
 pub fn Curve.survives_any_cooling(self) -> Bool { @states.any(state => state.gas_k <= 0.0) }
 
+// States are paired by their order along the curve. Those that use up the reactant all have the
+// same peak, so sorting by that would pair them differently on each mesh.
 fn Curve.agrees_with(self, other: Curve, samples: [F64]) -> Bool {
   all_match(@turning_points(), other.turning_points(), is_same_turn)
-    and samples.all(gas_k => all_match(@states_at(gas_k), other.states_at(gas_k), is_same_state))
+    and samples.all(
+      gas_k => all_match(@passes_through(gas_k), other.passes_through(gas_k), is_same_state)
+    )
 }
 
 fn all_match(these: [State], those: [State], matches: fn(State, State) -> Bool) -> Bool {

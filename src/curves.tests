@@ -185,7 +185,6 @@ const tied_peaks: Str = embed "../test/studies/tied_peaks.json"
 // Every state that uses up the reactant peaks at Prater's limit, whether its shell is alight or
 // only its core.
 test "a curve is traced when several of its states have the same peak" {
-  set_time_limit(120s)
   curve = trace_curve(studies.parse(tied_peaks), placement_of([11, 0, 0, 0, 0, 0, 0, 1]))
   found = curve.states_at(476.0)
   limit_k = 476.0 + 513e3 * 170.0 * 6.86e-7 / 0.0737
