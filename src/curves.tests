@@ -191,6 +191,18 @@ test "a curve is traced when several of its states have the same peak" {
   expect found.size == 5 and found[2..].all(state => state.peak_k.is_near(limit_k, 1e-3))
 }
 
+const distant_ignition: Str = embed "../test/studies/distant_ignition.json"
+
+// The main reaction absorbs heat, and keeps the pellet far cooler than the gas until its product
+// ignites. The hot state that follows reaches back into the operating range.
+test "a curve is traced when it turns in gas that's far hotter than the pellet" {
+  set_time_limit(300s)
+  curve = trace_curve(studies.parse(distant_ignition), placement_of([1]))
+  ignition = curve.turning_points()[0]
+  expect ignition.gas_k > 100.0 * ignition.peak_k
+  expect curve.states_at(500.0).size == 3
+}
+
 test "numbers that overflow are reported, and don't panic" {
   var study = oxidation()
   if each(true, false) {
