@@ -164,6 +164,23 @@ test "two meshes agree just when every state is within the margin, however alike
   expect not fine.agrees_with(Curve(coarse), sighted_gas_k)
 }
 
+type Doublings = Int where 0 <= it <= 20
+
+test "two meshes agree on a turning point just when it's within the margin, wherever it is" (
+  gas: Doublings,
+  peak: Doublings,
+  error: MeshError,
+) {
+  (gas_k, peak_k) = (2.0.powi(gas), 2.0.powi(peak))
+  fine = turning_at(gas_k, peak_k)
+  expect fine.agrees_with(turning_at(gas_k * (1.0 + 1e-4 * F64(error)), peak_k), [])
+  expect not fine.agrees_with(turning_at(gas_k + 4e-4 * max(gas_k, peak_k), peak_k), [])
+}
+
+fn turning_at(gas_k: F64, peak_k: F64) -> Curve {
+  Curve([State { ..sketch([(gas_k, peak_k, 1.0)]).states[0], course: :ignition }])
+}
+
 test "the ends of the operating range are sampled exactly, and once" {
   gas = Gas { reactant_mol_per_m3: 1.0, low_temperature_k: 300.1, high_temperature_k: 700.7 }
   sampled = sample_temperatures(gas)
