@@ -127,8 +127,10 @@ fn all_match(these: [State], those: [State], matches: fn(State, State) -> Bool) 
   true
 }
 
+// The margin goes by the hotter of the gas and the pellet, since either may be a tiny fraction of
+// the other.
 fn is_same_turn(a: State, b: State) -> Bool {
-  a.gas_k.is_near(b.gas_k, temperature_tolerance * a.peak_k)
+  a.gas_k.is_near(b.gas_k, temperature_tolerance * max(a.gas_k, a.peak_k))
 }
 
 // A yield that's next to nothing beside the reactant used only has to be next to nothing on both.

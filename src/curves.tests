@@ -213,7 +213,7 @@ const distant_ignition: Str = embed "../test/studies/distant_ignition.json"
 // The main reaction absorbs heat, and keeps the pellet far cooler than the gas until its product
 // ignites. The hot state that follows reaches back into the operating range.
 test "a curve is traced when it turns in gas that's far hotter than the pellet" {
-  set_time_limit(300s)
+  set_time_limit(120s)
   curve = trace_curve(studies.parse(distant_ignition), placement_of([1]))
   ignition = curve.turning_points()[0]
   expect ignition.gas_k > 100.0 * ignition.peak_k
