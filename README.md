@@ -63,7 +63,7 @@ Proved, for every input:
 - **A curve that can't be followed.** Only a curve that got as far as its hot end, which is at or above the top of the operating range, is judged or listed. Otherwise `trace` and `states` print no report, and `choose` leaves that placement out of the choice.
 
 Only tested:
-- The states' temperatures and yields, and the turning points. These are compared with Thiele's and Wheeler's formulas, Frank-Kamenetskii's ignition limits, a stirred tank's closed form, and two separate solvers. One has a single reaction and no film (src/shooting.tests). The other has a film and all three reactions, and checks the example's hot states and a mean yield across its ignition (src/relaxation.tests). Neither covers several reactions in a pellet that has several states even with its surface temperature fixed.
+- The states' temperatures and yields, and the turning points. These are compared with Thiele's and Wheeler's formulas, Frank-Kamenetskii's ignition limits, a stirred tank's closed form, and two separate solvers. One has a single reaction and no film, and also checks three reactions that act as one (src/shooting.tests). The other has a film and all three reactions, and checks the example's hot states and a mean yield across its ignition (src/relaxation.tests). Neither covers reactions with different activation energies in a pellet that has several states even with its surface temperature fixed.
 - That no state between the computed ones is hotter than the reported peak, on generated studies and on pellets whose peak has a maximum between two steps.
 - That the curve doesn't turn beyond either of its ends, on generated studies that are followed further both ways.
 - Reading the command line and the study, and the messages and exit codes for errors.

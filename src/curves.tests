@@ -23,6 +23,31 @@ test "Weisz and Hicks's hot pellet has the three states that shooting finds" {
   }
 }
 
+// With equal activation energies, and a product that decays at once, these three act as one
+// reaction whose Thiele modulus is 0.1 and whose Prater number is 0.8.
+test "three reactions with no film have the three states that shooting finds for their sum" {
+  var study = textbook(:sphere, reaction(0.08, 20.0, 0.25))
+  study.reactions.side = reaction(0.06, 20.0, 1.2)
+  study.reactions.decay = reaction(100.0, 20.0, 0.325)
+  study.metal = samples.budget_of([1, 0, 2])
+
+  found = trace_curve(study, placement_of([1, 0, 2])).states_at(500.0)
+  sum = shooting.Problem {
+    shape: :sphere,
+    portions: [1, 0, 2],
+    thiele: 0.1,
+    arrhenius: 20.0,
+    prater: 0.8,
+  }
+
+  expected = sum.solutions()
+  expect found.size == 3 and expected.size == 3
+  for at, state in found {
+    expect is_within(state.peak_k, expected[at].peak_k, 3e-4)
+    expect is_within(state.consumption, expected[at].consumption, 3e-3)
+  }
+}
+
 // The tolerances are those that README.md tells the user to allow.
 fn expect_balanced(state: State, reference: Reference) {
   expected = reference.with_surface_at(state.surface_k)
