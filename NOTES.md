@@ -1,10 +1,14 @@
 # Notes
 
 ## Open questions
+- **Should a hot state on a closed loop reject a placement?** SPEC.md asks for connected states, so loops apart from the curve aren't searched for. They do occur, and can overheat: `trace examples/closed_loop.json 100,0,1` says "safe", with a peak of 668 K against a limit of 800 K, but in gas from about 600 K to 670 K its core can also burn at up to 1,125 K. No slow change of the gas temperature leads there, though a hot start might. The alternative is a second, slower search from hot starting points, which could find most such loops but not promise all.
 - **What is "yield"?** Here it's the wanted product that leaves the pellet, in mol per m³ of pellet per second. The share of the used reactant that leaves as product is shown beside it, as selectivity.
 - **Which state's yield ranks a placement, where there are several?** Here it's the lowest at each gas temperature, averaged over the operating range. The report says so, and shows the highest too.
 - **What varies over the operating range?** Here it's the gas temperature alone.
 - **Which reactions?** Here they're first order: reactant to product, and optionally reactant to waste and product to waste. The gas outside holds no product.
+- **May a rate be independent of temperature?** Here an activation energy of 0 is refused, and a tiny one is a poor stand-in. As the example's main reaction, 0.001 kJ/mol gives an "ignition" at 0.0 K and a hot state that "survives any cooling", and 1e-9 is untraced. The alternative is to accept 0, which needs another way to start the curve.
+- **Should unstable states be told apart?** Here only those where the curve runs backward are marked, and every turn is called an ignition or an extinction, even one between two unstable branches. The alternative is a stability test, which needs the pellet's heat capacity and porosity.
+- **Should `layers` have a limit?** Here it has none. `choose` traces every band, which for 100 layers and 100 portions is 5,050 curves, and an absurd number of layers runs out of memory.
 
 ## Rules that must always hold
 1. Every placement uses exactly my number of metal portions.
@@ -16,6 +20,7 @@
 
 ## Other rules
 - A peak exactly at the limit doesn't overheat. Verdicts use unrounded temperatures.
+- States whose peaks differ only by rounding, as when several use up all the reactant, may be listed in any order.
 - Unstable states count, both for rejection and for the low and high yields.
 - Portions that don't divide evenly over a band go to its outer layers.
 - A tie in yield goes to the placement that's listed first. Bands are listed shallowest first, and then thinnest first.

@@ -45,11 +45,11 @@ Start from [examples/oxidation.json](examples/oxidation.json). Each name ends wi
 
 ## How it works
 
-The balances of matter and heat are solved on finite volumes (src/mesh.stet, src/balances.stet). Pseudo-arclength continuation follows them from gas too cold to react to gas too hot for a second state, however far outside the operating range that leads (src/continuation.stet). The mesh is refined until two in a row agree to 0.03% in temperature and 0.3% in yield, at eleven temperatures across the range, and on where the curve turns (src/curves.stet). So allow a margin of about that size.
+The balances of matter and heat are solved on finite volumes (src/mesh.stet, src/balances.stet). Pseudo-arclength continuation follows them from gas too cold to react to gas too hot for a second state, however far outside the operating range that leads (src/continuation.stet). The mesh is refined until two in a row agree to 0.03% in temperature and 0.3% in yield, at eleven temperatures across the range, and on where the curve turns (src/curves.stet). So allow a margin of about that size. For a turning point, the 0.03% is of its gas or its peak temperature, whichever is hotter. A yield may also be off by a ten-millionth of the reactant used.
 
-- Only states connected to that curve are found. A closed loop of states apart from it wouldn't be, and "safe" says nothing about one.
+- Only states connected to that curve are found. A closed loop of states apart from it wouldn't be, and "safe" says nothing about one. Such a loop can overheat the pellet, as it does for `100,0,1` in [examples/closed_loop.json](examples/closed_loop.json). Beware of a little metal deep below a heavily loaded shell. No band had a hotter state on a loop, in a trial of over 2,000.
 - A state is marked `unstable` where the curve runs backward. Other states aren't tested for stability or oscillation.
-- Of 6,000 widely drawn studies, 5 couldn't be traced or took over 30 seconds. Most take under a second.
+- Most curves take under a second. Of 2,500 drawn studies with ordinary rates and heats, all were traced, and 5 took over 5 seconds. Of 2,000 that included very steep rates and rises of thousands of kelvin, 3 couldn't be traced, and 24 were stopped after 20 seconds.
 
 ## What's proved, and what's tested
 
@@ -58,7 +58,7 @@ The proofs are about the states that the solver finds. That it finds the right o
 Proved, for every input:
 - **The budget.** Every placement that's traced uses exactly the budget of portions, with no layer over its capacity. `choose` compares just the placements that you give it, or else every band that can hold the metal. Reading a placement's text, and spreading its metal over the mesh, are only tested.
 - **The states.** `states` prints a row for each state found at your temperature, in order of peak temperature, and no other rows. `trace` does so for each temperature that it samples. Which temperatures those are, what's written in a row, the table of turning points and the CSV's lines are only tested.
-- **The verdict.** A placement is rejected exactly when a state found in the operating range is above the limit. Its hottest state is one of those in the range, and none of them is hotter. `trace`'s exit code gives that verdict, and so does the first line of its report.
+- **The verdict.** A placement is rejected exactly when a state found in the operating range is above the limit. Its hottest state is one of those in the range, and none of them is hotter. The first line of `trace`'s report gives that verdict.
 - **The choice.** `choose` prints a row for each placement that it compares, which says "safe" only if that placement's own curve was traced and wasn't rejected. The placement that it names is a safe one, and no safe one has a greater low yield. If any is safe, one is named. Working out the yields, breaking ties and the rest of a row are only tested.
 - **A curve that can't be followed.** Only a curve that got as far as its hot end, which is at or above the top of the operating range, is judged or listed. Otherwise `trace` and `states` print no report, and `choose` leaves that placement out of the choice.
 
@@ -66,6 +66,6 @@ Only tested:
 - The states' temperatures and yields, and the turning points. These are compared with Thiele's and Wheeler's formulas, Frank-Kamenetskii's ignition limits, a stirred tank's closed form, and two separate solvers. One has a single reaction and no film, and also checks three reactions that act as one (src/shooting.tests). The other has a film and all three reactions, and checks the example's hot states and a mean yield across its ignition (src/relaxation.tests). Neither covers reactions with different activation energies in a pellet that has several states even with its surface temperature fixed.
 - That no state between the computed ones is hotter than the reported peak, on generated studies and on pellets whose peak has a maximum between two steps.
 - That the curve doesn't turn beyond either of its ends, on generated studies that are followed further both ways.
-- Reading the command line and the study, and the messages and exit codes for errors.
+- Reading the command line and the study, the messages for errors, and the number that each outcome exits with.
 
 Checked on every run: the ranges of the study's numbers, the convergence of each state, and that every state and mean yield is a finite number. So is the agreement of the two meshes, but only at the eleven temperatures and on the gas temperatures where the curve turns. Other states, such as those outside the range in the CSV, may be less accurate.
