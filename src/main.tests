@@ -121,6 +121,22 @@ test "choose says when every band overheats" with scenarios {
   })
 }
 
+test "choose won't list the bands of over 200 layers, but takes given placements" with scenarios {
+  with_tool(() => {
+    for layers in [201, 1_000_000_000_000] {
+      write_file("study.json", json.encode(textbook(:slab, reaction(0.1), layers)))
+      expect run_command("choose study.json")
+        == refusal("choose can't try every band of more than 200 layers, and this has {layers}")
+    }
+
+    write_file("study.json", json.encode(textbook(:slab, reaction(0.1), layers: 201)))
+    placement = "1" + ",0".repeat(200)
+    expect run_command("choose study.json {placement}").exit_code == 0
+    expect run_command("trace study.json {placement}").exit_code == 0
+    expect run_command("states study.json {placement} --at 500").exit_code == 0
+  })
+}
+
 test "wrong input is refused with its reason" with scenarios {
   with_tool(() => {
     expect run_command("states x 1 --at 500") == refusal(`"x": no such file or folder`)
