@@ -73,7 +73,10 @@ pub fn of(portions: [Int], metal: Metal) -> Placement {
 
 // Every unbroken band of layers that can hold the metal, shallowest first and then thinnest first.
 pub fn bands(metal: Metal) -> List<Placement> {
-  claim every placement in result { placement.spends(metal) }
+  claim if succeeds { every placement in result { placement.spends(metal) } }
+
+  // The list grows as the cube of the layers, so it's refused for just those over the limit.
+  claim succeeds == (metal.layers <= 200)
 
   // No band is left out if each of its layers gets some metal, and none gets too much.
   claim every depth in 0..metal.layers {
