@@ -8,7 +8,6 @@
 - **Which reactions?** Here they're first order: reactant to product, and optionally reactant to waste and product to waste. The gas outside holds no product.
 - **May a rate be independent of temperature?** Here an activation energy of 0 is refused, and a tiny one is a poor stand-in. As the example's main reaction, 0.001 kJ/mol gives an "ignition" at 0.0 K and a hot state that "survives any cooling", and 1e-9 is untraced. The alternative is to accept 0, which needs another way to start the curve.
 - **Should unstable states be told apart?** Here only those where the curve runs backward are marked, and every turn is called an ignition or an extinction, even one between two unstable branches. The alternative is a stability test, which needs the pellet's heat capacity and porosity.
-- **Should `layers` have a limit?** Here it has none. `choose` traces every band, which for 100 layers and 100 portions is 5,050 curves, and an absurd number of layers runs out of memory.
 
 ## Rules that must always hold
 1. Every placement uses exactly my number of metal portions.

@@ -12,7 +12,7 @@ Build it with `stet build`, which writes tmp/main.
     tmp/main trace examples/oxidation.json 6,6,0,0,0,0 --csv         # its whole curve, to plot
     tmp/main states examples/oxidation.json 6,6,0,0,0,0 --at 491     # every state in gas at 491 K
 
-The pellet is divided into layers of equal volume. A *placement* gives each layer's portions of metal, from the surface inward. A *band* spreads them evenly over neighboring layers, and `choose` tries every depth and width. Here's part of its report:
+The pellet is divided into layers of equal volume. A *placement* gives each layer's portions of metal, from the surface inward. A *band* spreads them evenly over neighboring layers, and `choose` tries every depth and width. It refuses to for more than 200 layers, but you can still give it placements. Here's part of its report:
 
     placement    depth mm     verdict   low yield  high yield  peak K  ignition K  extinction K
     6,6,0,0,0,0  0.000-0.379  rejected      8.459       38.60  1871.7       509.2          32.3
@@ -56,7 +56,7 @@ The balances of matter and heat are solved on finite volumes (src/mesh.stet, src
 The proofs are about the states that the solver finds. That it finds the right ones is only tested. They cover runs that finish, and don't rule out a panic or running out of memory.
 
 Proved, for every input:
-- **The budget.** Every placement that's traced uses exactly the budget of portions, with no layer over its capacity. `choose` compares just the placements that you give it, or else every band that can hold the metal. Reading a placement's text, and spreading its metal over the mesh, are only tested.
+- **The budget.** Every placement that's traced uses exactly the budget of portions, with no layer over its capacity. `choose` compares just the placements that you give it, or else every band that can hold the metal. The bands are refused exactly when there are over 200 layers. Reading a placement's text, and spreading its metal over the mesh, are only tested.
 - **The states.** `states` prints a row for each state found at your temperature, in order of peak temperature, and no other rows. `trace` does so for each temperature that it samples. Which temperatures those are, what's written in a row, the table of turning points and the CSV's lines are only tested.
 - **The verdict.** A placement is rejected exactly when a state found in the operating range is above the limit. Its hottest state is one of those in the range, and none of them is hotter. The first line of `trace`'s report gives that verdict.
 - **The choice.** `choose` prints a row for each placement that it compares, which says "safe" only if that placement's own curve was traced and wasn't rejected. The placement that it names is a safe one, and no safe one has a greater low yield. If any is safe, one is named. Working out the yields, breaking ties and the rest of a row are only tested.

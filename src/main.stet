@@ -48,7 +48,10 @@ fn read_study(file: cli.File) -> Study {
 }
 
 spec fn is_as_asked(compared: [Placement], written: [Text], metal: Metal) -> Bool {
-  if written.is_empty() { return compared == placements.bands(metal) }
+  if written.is_empty() {
+    return placements.bands(metal) returns bands and compared == bands
+  }
+
   compared.size == written.size and every at, text in written {
     placements.parse(text, metal) returns placement and compared[at] == placement
   }

@@ -71,21 +71,37 @@ pub fn of(portions: [Int], metal: Metal) -> Placement {
   Placement { portions }
 }
 
+const max_banded_layers = 200
+
+pub data TooManyLayers { layers: Int }
+
+pub TooManyLayers is Shown {
+  fn text(self) -> LogLine {
+    "choose can't try every band of more than {max_banded_layers} layers, and this has {@layers}"
+  }
+}
+
 // Every unbroken band of layers that can hold the metal, shallowest first and then thinnest first.
 pub fn bands(metal: Metal) -> List<Placement> {
-  claim if succeeds { every placement in result { placement.spends(metal) } }
+  claim if succeeds {
+    every placement in result { placement.spends(metal) }
+  }
 
   // The list grows as the cube of the layers, so it's refused for just those over the limit.
   claim succeeds == (metal.layers <= 200)
 
   // No band is left out if each of its layers gets some metal, and none gets too much.
-  claim every depth in 0..metal.layers {
-    every width in 1..=min(metal.layers - depth, metal.portions) {
-      if metal.portions <= width * (metal.max_per_layer else metal.portions) {
-        any placement in result { placement.is_band(metal, depth, width) }
+  claim if succeeds {
+    every depth in 0..metal.layers {
+      every width in 1..=min(metal.layers - depth, metal.portions) {
+        if metal.portions <= width * (metal.max_per_layer else metal.portions) {
+          any placement in result { placement.is_band(metal, depth, width) }
+        }
       }
     }
   }
+
+  if metal.layers > max_banded_layers { fail TooManyLayers { layers: metal.layers } }
 
   var found = List<Placement>()
   for depth in 0..metal.layers {

@@ -9,6 +9,11 @@ test "bands are tried at every depth and width" {
   expect band_names(Metal { portions: Int.max_value(), layers: 1 }) == "{Int.max_value()}"
 }
 
+test "bands are listed for up to 200 layers" {
+  expect bands(Metal { portions: 1, layers: 200 }).size == 200
+  expect bands(Metal { portions: 1, layers: 201 }) fails TooManyLayers { layers: 201 }
+}
+
 test "a budget that fits has bands, which differ and read back" (
   portions: Few,
   layers: Few,
