@@ -63,3 +63,11 @@ test "the CSV has every state in the curve's order, apart from those in gas belo
     500,699,700,9,10,forward
     """
 }
+
+test "a powder's bands have depths that can be told apart" {
+  var study = oxidation()
+  study.pellet.radius_mm = 0.004
+  expect depths(placement_of([6, 6, 0, 0, 0, 0]), study) == "0.000000-0.000506"
+  expect depths(placement_of([0, 6, 6, 0, 0, 0]), study) == "0.000236-0.000825"
+  expect depths(placement_of([0, 0, 0, 0, 6, 6]), study) == "0.001227-0.004000"
+}
