@@ -71,3 +71,21 @@ test "a powder's bands have depths that can be told apart" {
   expect depths(placement_of([0, 6, 6, 0, 0, 0]), study) == "0.000236-0.000825"
   expect depths(placement_of([0, 0, 0, 0, 6, 6]), study) == "0.001227-0.004000"
 }
+
+// From a radius of a meter down to the smallest floats that have all their digits.
+type Decade = Int where -3 <= it <= 307
+
+test "depths have three decimals from a radius of 1 mm, and one more for each tenth of that" (
+  decade: Decade,
+) {
+  digits = each("1", "4", "9.99999999999999")
+  var study = oxidation()
+  study.pellet.radius_mm = "{digits}e{-decade}".to_float() else panic("it's a number")
+  for depth in depths(placement_of([0, 1]), study).split('-') {
+    expect depth.cut('.').1?.size == 3 + max(decade, 0)
+  }
+
+  // The metal reaches the center, so that depth reads back as the radius.
+  bottom = depths(placement_of([0, 1]), study).cut('-').1 else panic("there are two depths")
+  expect bottom.to_float() is some(mm) and samples.is_within(mm, study.pellet.radius_mm, 1e-3)
+}
