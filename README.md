@@ -22,7 +22,7 @@ The pellet is divided into layers of equal volume. A *placement* gives each laye
 
     Chosen: 0,6,6,0,0,0, with its metal 0.177-0.619 mm below the surface.
 
-Yield is the product that leaves, in mol per m³ of pellet per second. Low and high yield take the least and the most productive state at each gas temperature, averaged over the operating range. The safe placement with the greatest low yield is chosen. Ignition and extinction are gas temperatures.
+Yield is the product that leaves, in mol per m³ of pellet per second. Low and high yield take the least and the most productive state at each gas temperature, averaged over the operating range. The safe placement with the greatest low yield is chosen. Ignition and extinction are gas temperatures. Depths have three decimals for a radius of 1 mm or more, four from 0.1 mm, five from 0.01 mm, and so on.
 
 | Exit code | Meaning |
 |-|-|

@@ -6,7 +6,7 @@ import ./curves { Curve }
 import ./mesh
 import ./placements { Placement }
 import ./states { State }
-import ./studies { Study }
+import ./studies { Positive, Study }
 import ./verdicts { Verdict }
 
 const yield_legend = "Yield is the product that leaves, in mol per m³ of pellet per second."
@@ -188,7 +188,22 @@ fn list_or_dash(items: [Text]) -> Text {
 fn depths(placement: Placement, study: Study) -> Text {
   (top, bottom) = mesh.metal_depths(study.pellet.shape, placement)
   radius_mm = study.pellet.radius_mm
-  "{(top * radius_mm).to_fixed(3)}-{(bottom * radius_mm).to_fixed(3)}"
+  decimals = depth_decimals(radius_mm)
+  "{fixed(top * radius_mm, decimals)}-{fixed(bottom * radius_mm, decimals)}"
+}
+
+// Enough to show a thousandth of the radius. The powers of ten are read from text, as the radius
+// was, since a computed 0.001 may not equal a written one.
+fn depth_decimals(radius_mm: Positive) -> Int {
+  var zeros = 0
+  while radius_mm < ("1e-{zeros}".to_float() else panic("it's a number")) { zeros += 1 }
+  3 + zeros
+}
+
+// `to_fixed` stops at 100 decimals. printf doesn't, but it would round 0.0625 down.
+fn fixed(number: F64, decimals: Int) -> Text {
+  if decimals <= 100 { return number.to_fixed(decimals) }
+  printf.format("%.*f", [:int(decimals), :float(number)]) catch _ { panic("the format is fixed") }
 }
 
 fn state_table(listed: [State], study: Study) -> Text {
