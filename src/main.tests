@@ -113,6 +113,30 @@ test "choose buries the metal, since the shell that yields more overheats" with 
   })
 }
 
+test "a rate that doesn't depend on temperature neither ignites nor goes out" with scenarios {
+  activation = each("0", "1e-9", "0.001")
+  with_tool(() => {
+    change_study(`"activation_kj_per_mol": 100`, "\"activation_kj_per_mol\": {activation}")
+    stdout = """
+      Compared 1 placement of 12 portions in gas from 470 K to 520 K.
+      The pellet overheats above 700 K.
+
+      placement    depth mm     verdict  low yield  high yield  peak K  ignition K  extinction K
+      0,6,6,0,0,0  0.177-0.619  safe         2.690       2.690   526.6           -             -
+
+      Yield is the product that leaves, in mol per m³ of pellet per second.
+      Low and high yield take the least and the most productive state at each gas temperature,
+      averaged over the operating range.
+
+      Chosen: 0,6,6,0,0,0, with its metal 0.177-0.619 mm below the surface.
+      It has the greatest low yield of the safe placements.
+
+      """
+    expect run_command("choose study.json 0,6,6,0,0,0") == CommandResult { stdout }
+    expect not run_command("trace study.json 0,6,6,0,0,0 --csv").stdout.contains("ignition")
+  })
+}
+
 test "choose says when every band overheats" with scenarios {
   with_tool(() => {
     change_study(`"layers": 6`, `"layers": 2`)
