@@ -102,6 +102,43 @@ test "with a film and all three reactions, each shape's states are those that re
   for state in found { expect_balanced(state, reference) }
 }
 
+type Role = main | side | decay
+type Smallness = Int where 3 <= it <= 14
+type Dial = Int where 0 <= it <= 3
+
+// The other reactions are as steep as in the example, so the curve may still turn.
+test "any reaction is traced when its activation energy is next to 0" (
+  role: Role,
+  smallness: Smallness,
+  speed: Dial,
+  heat: Dial,
+) {
+  set_time_limit(120s)
+  gentle = Reaction {
+    rate_per_portion_per_s: 0.003 * 5.0.powi(speed),
+    activation_kj_per_mol: 0.1.powi(smallness),
+    heat_kj_per_mol: [200.0, 20.0, 0.0, -20.0][heat],
+  }
+
+  var study = oxidation()
+  match role {
+    :main => study.reactions.main = gentle
+    :side => study.reactions.side = gentle
+    :decay => study.reactions.decay = gentle
+  }
+
+  curve = trace_curve(study, placement_of([0, 6, 6, 0, 0, 0]))
+  reference = Reference(study, [0, 6, 6, 0, 0, 0])
+  expect not curve.states_at(520.0).is_empty()
+  for state in curve.states_at(520.0) { expect_balanced(state, reference) }
+
+  // Each ignition is in gas of 0.1 K or more, and has one extinction or else a "never".
+  ignitions = curve.states.filter(state => state.course == :ignition)
+  expect ignitions.all(ignition => ignition.gas_k >= 0.1)
+  expect curve.turning_points().size + (if curve.survives_any_cooling() { 1 } else { 0 })
+    == 2 * ignitions.size
+}
+
 test "a hot state is found when both turning points are outside the operating range" {
   curve = trace_curve(textbook(:sphere, reaction(0.3, 20.0, 0.8)), placement_of([1]))
   [ignition, extinction] = curve.turning_points() else panic("expected two turning points")
