@@ -6,7 +6,6 @@
 - **Which state's yield ranks a placement, where there are several?** Here it's the lowest at each gas temperature, averaged over the operating range. The report says so, and shows the highest too.
 - **What varies over the operating range?** Here it's the gas temperature alone.
 - **Which reactions?** Here they're first order: reactant to product, and optionally reactant to waste and product to waste. The gas outside holds no product.
-- **May a rate be independent of temperature?** Here an activation energy of 0 is refused, and a tiny one is a poor stand-in. As the example's main reaction, 0.001 kJ/mol gives an "ignition" at 0.0 K and a hot state that "survives any cooling", and 1e-9 is untraced. The alternative is to accept 0, which needs another way to start the curve.
 - **Should unstable states be told apart?** Here only those where the curve runs backward are marked, and every turn is called an ignition or an extinction, even one between two unstable branches. The alternative is a stability test, which needs the pellet's heat capacity and porosity.
 
 ## Rules that must always hold
@@ -23,7 +22,9 @@
 - Unstable states count, both for rejection and for the low and high yields.
 - Portions that don't divide evenly over a band go to its outer layers.
 - A tie in yield goes to the placement that's listed first. Bands are listed shallowest first, and then thinnest first.
-- Turning points are reported even outside the operating range, but one in gas below 0.1 K may be missed. Each one where the gas stops getting hotter is called an ignition, and each of the others an extinction.
+- Turning points are reported even outside the operating range, but not an ignition in gas below 0.1 K, or the extinction or "never" that follows it along the curve. The CSV doesn't mark those either. Each one where the gas stops getting hotter is called an ignition, and each of the others an extinction.
 - If a hot state survives any cooling, its extinction is shown as "never". The CSV then has a gap, where the curve passes through gas below 0 K.
+- An activation energy counts as 0 if it changes the rate by under 0.03% from the coldest temperature that's given upward, and could only ignite below 0.1 K. For gas from 470 K, that's up to about 0.001 kJ/mol.
+- Such a rate never slows. If it absorbs enough heat to take the whole pellet below 0 K, the placement is untraced. If it takes only the inside there, nothing says so.
 - A placement is untraced if any temperature or rate on its curve is too large to represent, even outside the operating range.
 - `states` accepts a temperature outside the operating range, and says that it's outside.

@@ -33,7 +33,7 @@ Yield is the product that leaves, in mol per m³ of pellet per second. Low and h
 
 ## The study
 
-Start from [examples/oxidation.json](examples/oxidation.json). Each name ends with its unit, and every number but a heat has to be above 0.
+Start from [examples/oxidation.json](examples/oxidation.json). Each name ends with its unit, and every number has to be above 0, except that a heat may be anything and an activation energy may be 0, for a rate that doesn't depend on temperature.
 
 | Section | What it gives |
 |-|-|

@@ -7,7 +7,7 @@ import ./matrices { Matrix, Vector, add, identity, multiply_each, subtract, zero
 import ./mesh
 import ./placements { Placement }
 import ./profiles { Profile }
-import ./states { Course, State }
+import ./states { Course, State, coldest_turn_k }
 import ./studies { Study }
 
 // The resistance reaches to the next node outward. The last node is the surface, and its is the
@@ -63,29 +63,34 @@ pub fn hot_end_k(study: Study) -> F64 {
 }
 
 // A gas temperature, no higher than the operating range, at which the reactions are too slow to
-// change their own rates by 1%. The curve has no turning point before it gets there.
+// change their own rates by 1%. The curve has no turning point before it gets there. Reactions that
+// don't depend on temperature never slow down, so their heat may put this below 0 K.
 pub fn Model.cold_end_k(self) -> F64 {
   exposure = F64(@study.metal.portions) * @nodes.sum(node => node.resistance[reactant])
   rise = greatest_rise_k(@study)
   feedback = rise * steepest_activation_k(@laws)
-  var gas_k: F64 = @study.gas.low_temperature_k
-  while gas_k > F64.smallest_normal() {
-    conversion = exposure * @laws.sum(law => law.rate_constant(gas_k))
-    colder_feedback = exposure * rise * @laws.sum(law => steepest_slope_below(law, gas_k))
-    if conversion * max(1.0, feedback / (gas_k * gas_k)) < 0.01 and colder_feedback < 0.01 { break }
-    gas_k *= 0.95
+  sensitive = @laws.filter(law => law.depends_on_temperature())
+
+  // The others are all that react at 0 K, and they add as much to the peak in any gas.
+  steady_rise = @solve_near(@empty_profile(0.0)).through.peak_k()
+  var peak_k = @study.gas.low_temperature_k + steady_rise
+  while peak_k > F64.smallest_normal() {
+    conversion = exposure * sensitive.sum(law => law.rate_constant(peak_k))
+    colder_feedback = exposure * rise * sensitive.sum(law => steepest_slope_below(law, peak_k))
+    if conversion * max(1.0, feedback / (peak_k * peak_k)) < 0.01 and colder_feedback < 0.01 {
+      break
+    }
+
+    peak_k *= 0.95
   }
 
-  gas_k
+  min(peak_k - steady_rise, @study.gas.low_temperature_k)
 }
-
-// The reports couldn't tell a colder turning point from 0 K.
-const coldest_turn_k = 0.1
 
 // The most that a rate constant grows per kelvin, at this temperature or a colder one. Its slope is
 // greatest at half its activation temperature, so a gentle reaction gets steeper as it cools.
-fn steepest_slope_below(law: RateLaw, gas_k: F64) -> F64 {
-  kelvin = min(gas_k, max(law.activation_k / 2.0, coldest_turn_k))
+fn steepest_slope_below(law: RateLaw, peak_k: F64) -> F64 {
+  kelvin = min(peak_k, max(law.activation_k / 2.0, coldest_turn_k))
   law.rate_constant(kelvin) * law.activation_k / (kelvin * kelvin)
 }
 

@@ -2,7 +2,7 @@
 import ./balances { Model }
 import ./continuation { Stalled }
 import ./placements { Placement }
-import ./states { State }
+import ./states { State, coldest_turn_k }
 import ./studies { Gas, Study }
 
 // The states are in the order that the curve passes them, from its cold end to its hot one.
@@ -74,7 +74,19 @@ fn trace_on_mesh(study: Study, placement: Placement, marks: [F64], growth: F64) 
     fail Untraceable.stalled(stall.gas_k)
   }
 
-  Curve(found)
+  Curve(without_cold_ignitions(found))
+}
+
+// An ignition in gas colder than `coldest_turn_k` becomes an ordinary state, and so does the
+// extinction that follows it.
+fn without_cold_ignitions(take found: List<State>) -> List<State> {
+  var kept = found, is_cold = false
+  for edit state in kept {
+    if state.course == :ignition { is_cold = state.gas_k < coldest_turn_k }
+    if is_cold and state.is_turning_point() { state.course = :forward }
+  }
+
+  kept
 }
 
 // Evenly spaced gas temperatures, which include both ends of the operating range exactly.
@@ -107,7 +119,9 @@ pub fn Curve.turning_points(self) -> List<State> {
 }
 
 // Whether there's a hot state that keeps itself alight however cold the gas is.
-pub fn Curve.survives_any_cooling(self) -> Bool { @states.any(state => state.gas_k <= 0.0) }
+pub fn Curve.survives_any_cooling(self) -> Bool {
+  @states.any(state => state.course == :extinction and state.gas_k <= 0.0)
+}
 
 // States are paired by their order along the curve. Those that use up the reactant all have the
 // same peak, so sorting by that would pair them differently on each mesh.

@@ -103,20 +103,20 @@ test "with a film and all three reactions, each shape's states are those that re
 }
 
 type Role = main | side | decay
-type Smallness = Int where 3 <= it <= 14
+type Smallness = Int where 2 <= it <= 14
 type Dial = Int where 0 <= it <= 3
 
 // The other reactions are as steep as in the example, so the curve may still turn.
-test "any reaction is traced when its activation energy is next to 0" (
+test "any reaction is traced when its activation energy is 0, or next to it" (
   role: Role,
-  smallness: Smallness,
+  smallness: Smallness?,
   speed: Dial,
   heat: Dial,
 ) {
   set_time_limit(120s)
   gentle = Reaction {
     rate_per_portion_per_s: 0.003 * 5.0.powi(speed),
-    activation_kj_per_mol: 0.1.powi(smallness),
+    activation_kj_per_mol: smallness.map(power => 0.1.powi(power)) else 0.0,
     heat_kj_per_mol: [200.0, 20.0, 0.0, -20.0][heat],
   }
 
@@ -137,6 +137,54 @@ test "any reaction is traced when its activation energy is next to 0" (
   expect ignitions.all(ignition => ignition.gas_k >= 0.1)
   expect curve.turning_points().size + (if curve.survives_any_cooling() { 1 } else { 0 })
     == 2 * ignitions.size
+}
+
+test "an ignition in gas below 0.1 K isn't reported, nor is what follows from it" {
+  set_time_limit(120s)
+  (activation, turns, survives) = each((0.003, 0, false), (0.01, 1, true))
+  var study = oxidation()
+  study.reactions.main.activation_kj_per_mol = activation
+  curve = trace_curve(study, placement_of([0, 6, 6, 0, 0, 0]))
+  expect curve.states.any(state => state.gas_k < 0.0)
+  expect curve.turning_points().size == turns and curve.survives_any_cooling() == survives
+}
+
+test "only the turns that go with a cold ignition are left out" {
+  turns_k = [0.09, 0.05, 0.1, -9.0, -5.0, -7.0, 500.0, 0.02]
+  var found = copy sketch(turns_k.map(gas_k => (gas_k, 600.0, 1.0))).states
+  for at, edit state in found {
+    state.course = if at % 2 == 0 { :ignition } else { :extinction }
+  }
+
+  curve = Curve(without_cold_ignitions(found))
+  expect curve.states.size == 8
+  expect curve.turning_points().map(turn => turn.gas_k) == [0.1, 500.0, 0.02]
+  expect curve.survives_any_cooling()
+  expect not Curve(without_cold_ignitions(found[4..])).survives_any_cooling()
+}
+
+// The main reaction alone warms the pellet by 600 K, so its product is cool only in very cold gas.
+test "a cool state is found when a steady reaction's heat is what ignites another" {
+  film = Film { mass_transfer_m_per_s: 1e-11, heat_transfer_w_per_m2_k: 1e-8 }
+  var study = Study { ..textbook(:slab, reaction(0.01, 0.0, 1.2)), film }
+  study.reactions.decay = reaction(1e-6, 20.0, 2.0)
+  study.gas = Gas { ..study.gas, low_temperature_k: 10.0, high_temperature_k: 10.0 }
+  [cool, _, hot] =
+    trace_curve(study, placement_of([1])).states_at(10.0) else panic("expected three states")
+
+  // By a stirred tank's closed form, 0.4% of the product decays in one, and 98.9% in the other.
+  expect cool.peak_k.is_near(614.0, 0.5) and hot.peak_k.is_near(1599.3, 0.5)
+}
+
+test "a steady reaction that would cool the whole pellet below 0 K has no curve" {
+  var study = oxidation()
+  study.reactions.main.activation_kj_per_mol = 0.0
+  study.reactions.main.heat_kj_per_mol = -200.0
+  placement = placement_of([0, 6, 6, 0, 0, 0])
+
+  // Making 2.69 mol/m³ a second draws 538 W/m² through the film, which takes 5.38 K.
+  expect trace_curve(study, placement).states_at(470.0)[0].peak_k.is_near(470.0 - 5.38, 0.01)
+  expect trace_curve(study.reaching(4.0), placement) fails Untraceable.stalled(_)
 }
 
 test "a hot state is found when both turning points are outside the operating range" {

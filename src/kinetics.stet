@@ -2,6 +2,7 @@
 // the product, as fractions of the gas's reactant, and the temperature in kelvin. Time is measured
 // in diffusion times, and heat by the rise in temperature that it causes inside the pellet.
 import ./matrices { Matrix, Vector, add, outer_product, scale, zero }
+import ./states { coldest_turn_k }
 import ./studies { Pellet, Reaction, Study }
 
 // These are positions in a vector of conditions.
@@ -33,19 +34,31 @@ fn rate_law(study: Study, reaction: Reaction, consumes: Int, makes: Int? = none)
   if makes is some(made) { uptake[made] = -1.0 }
   uptake[temperature] = -heat_j_per_m3 * pellet.diffusivity_m2_per_s / pellet.conductivity_w_per_m_k
 
-  activation_k = reaction.activation_kj_per_mol / gas_constant_kj_per_mol_k
+  activation_k = activation_temperature(study, reaction)
   log_prefactor = (reaction.rate_per_portion_per_s * diffusion_time_s(pellet)).ln()
     + activation_k / study.reactions.reference_temperature_k
   RateLaw { consumes, uptake, log_prefactor, activation_k }
+}
+
+// This is 0 if the rate changes by under 0.03% from the coldest temperature given upward, and can
+// only ignite in gas too cold to report, as ignition takes gas below a quarter of this. Such a rate
+// would otherwise be cut off so sharply, just above 0 K, that the curve couldn't be followed there.
+fn activation_temperature(study: Study, reaction: Reaction) -> F64 {
+  kelvin = reaction.activation_kj_per_mol / gas_constant_kj_per_mol_k
+  coldest_k = min(study.gas.low_temperature_k, study.reactions.reference_temperature_k)
+  if kelvin < 3e-4 * coldest_k and kelvin / 4.0 < coldest_turn_k { 0.0 } else { kelvin }
 }
 
 pub fn diffusion_time_s(pellet: Pellet) -> F64 {
   pellet.radius_m().powi(2) / pellet.diffusivity_m2_per_s
 }
 
-// Arrhenius's law for one portion of metal. It carries on smoothly as 0 below absolute zero, since
+pub fn RateLaw.depends_on_temperature(self) -> Bool { @activation_k > 0.0 }
+
+// Arrhenius's law for one portion of metal. It carries on smoothly below absolute zero, since
 // that's the only way for the curve to reach a hot state that no cooling puts out.
 pub fn RateLaw.rate_constant(self, kelvin: F64) -> F64 {
+  if not @depends_on_temperature() { return @log_prefactor.exp() }
   if kelvin <= 0.0 { 0.0 } else { (@log_prefactor - @activation_k / kelvin).exp() }
 }
 
@@ -61,7 +74,10 @@ pub fn Uptake.add_reactions(edit self, laws: [RateLaw], portions: F64, guess: Ve
 
     var gradient = zero
     gradient[law.consumes] = constant
-    gradient[temperature] = constant * guess[law.consumes] * law.activation_k / (kelvin * kelvin)
+    if law.depends_on_temperature() {
+      gradient[temperature] = constant * guess[law.consumes] * law.activation_k / (kelvin * kelvin)
+    }
+
     @slope = @slope.plus(outer_product(law.uptake, gradient))
     @rate = add(@rate, scale(law.uptake, constant * guess[law.consumes]))
   }

@@ -7,6 +7,15 @@ test "a rate is the given one at the reference temperature, and follows Arrheniu
   expect main.rate_constant(each(0.0, -100.0)) == 0.0
 }
 
+test "an activation energy counts as 0 only where that hardly changes the rate" {
+  var study = oxidation()
+  study.reactions.main.activation_kj_per_mol = each(0.0, 1e-9, 0.001)
+  expect rate_laws(study)[0].rate_constant(each(-100.0, 0.0, 900.0)).is_near(0.03 * 4.5, 1e-12)
+
+  study.reactions.main.activation_kj_per_mol = 0.001
+  expect rate_laws(study.reaching(4.0))[0].rate_constant(4.0).is_near(0.13103, 1e-5)
+}
+
 test "the linearized reactions are exact at the guess, and tangent near it" {
   laws = rate_laws(oxidation())
   guess = [0.6, 0.3, 700.0]

@@ -4,6 +4,9 @@
 // end to the hot one, or else which kind of turning point the state is.
 pub type Course = forward | ignition | backward | extinction
 
+// The reports couldn't tell a colder turning point from 0 K.
+pub const coldest_turn_k = 0.1
+
 pub data State {
   course: Course,
   gas_k: F64,

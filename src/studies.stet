@@ -2,6 +2,7 @@
 import json { Json }
 
 pub type Positive = F64 where it > 0.0 and it.is_finite(), "must be a finite number above 0"
+pub type NotNegative = F64 where it >= 0.0 and it.is_finite(), "must be a finite number, 0 or more"
 pub type Count = Int where it >= 1, "must be at least 1"
 
 // The volume within a distance r of the center grows as r to the power of `dimensions`.
@@ -39,7 +40,7 @@ pub data Reaction {
   // The first-order rate constant at the reference temperature, with one portion of metal spread
   // evenly through the whole pellet.
   rate_per_portion_per_s: Positive,
-  activation_kj_per_mol: Positive,
+  activation_kj_per_mol: NotNegative,
   heat_kj_per_mol: F64,  // The heat released, which is negative if the reaction absorbs heat.
 }
 
