@@ -2,7 +2,7 @@
 import csv
 import json
 import server/scenarios { CommandResult, run_command, write_file }
-import ./samples { oxidation_json, reaction, textbook }
+import ./samples { closed_loop_json, is_within, oxidation_json, reaction, textbook }
 
 fn with_tool(scene: fn()) {
   scenarios.run(main, autostart: false, files: [("study.json", oxidation_json)], scene)
@@ -208,5 +208,97 @@ test "choose names an untraced placement, and still picks among the safe ones" w
       It has the greatest low yield of the safe placements.
 
       """)
+  })
+}
+
+// The numbers in the first line of a report that starts with `opening`.
+fn numbers_in(report: Str, opening: Str) -> List<F64> {
+  line = report.lines().first_where(line => line.starts_with(opening)) else return []
+  line.words().filter_map(word => word.to_float())
+}
+
+// Each state that's expected has its peak, and the end of its row. The margin is README.md's, and
+// the rounding of the last digit.
+fn expect_listed(report: Str, gas_k: Int, expected: [(F64, Str)]) {
+  listing = report.cut_text("States across").1 else report
+  rows = listing.lines().filter(line => line.starts_with("{gas_k}.0 "))
+  expect rows.size == expected.size
+  for at, (peak_k, remarks) in expected {
+    expect numbers_in(rows[at], "")[2].is_near(peak_k, 3e-4 * peak_k + 0.05)
+    expect rows[at].cut('%').1?.trim() == remarks
+  }
+}
+
+test "a placement is rejected if a state on a closed loop overheats" with scenarios {
+  (limit_k, exit_code, verdict) = each((800, 1, "rejected"), (1200, 0, "safe"))
+  with_tool(() => {
+    write_file("study.json", closed_loop_json.replace(": 800", ": {limit_k}"))
+    result = run_command("trace study.json 100,0,1")
+    report = result.stdout
+    expect result.exit_code == exit_code and report.starts_with("Placement 100,0,1 is {verdict} ")
+    expect is_within(numbers_in(report, "Hottest")[0], 1125.1, 3e-4)
+    expect is_within(numbers_in(report, "Mean yield")[0], 174.7, 3e-3)
+    expect is_within(numbers_in(report, "Mean yield")[1], 2169.0, 3e-3)
+    expect report.contains("""
+      The curve has no ignition or extinction.
+
+      A closed loop of states lies apart from the curve, in gas from 591.6 K to 679.1 K.
+
+      """)
+  })
+}
+
+test "choose passes over a placement whose loop overheats" with scenarios {
+  with_tool(() => {
+    write_file("study.json", closed_loop_json)
+    report = run_command("choose study.json 100,0,1 101,0,0").stdout
+    expect report.contains("\n100,0,1    0.000-1.200  rejected ")
+    expect report.contains("Chosen: 101,0,0,")
+  })
+}
+
+test "states lists a loop's states, inside the operating range or beyond it" with scenarios {
+  range = each("620, 660", "400, 450", "700, 900").split(',').list()
+  with_tool(() => {
+    write_file("study.json", closed_loop_json.replace("620", range[0]).replace(" 660", range[1]))
+    expect_listed(run_command("states study.json 100,0,1 --at 640").stdout, 640, [
+      (642.7, ""),
+      (1024.5, "overheats, loop"),
+      (1124.8, "unstable, overheats, loop"),
+    ])
+  })
+}
+
+fn rejection(study: Str, placement: Str) -> Text {
+  write_file("study.json", study)
+  result = run_command("trace study.json {placement}")
+  expect result.exit_code == 1 and result.stdout.count("A closed loop") == 1
+  result.stdout
+}
+
+test "a loop is found when it lies in only part of the operating range" with scenarios {
+  with_tool(() => {
+    (stable, unstable) = ("overheats, loop", "unstable, overheats, loop")
+    cold = rejection(samples.loop_at_cold_end_json, "100,0,0,0,0,1")
+    expect_listed(cold, 500, [(502.1, ""), (759.1, unstable), (848.2, stable)])
+    expect_listed(cold, 528, [(537.9, "")])
+
+    hot = rejection(samples.loop_at_hot_end_json, "100,0,0,0,1")
+    expect_listed(hot, 522, [(522.1, "")])
+    expect_listed(hot, 526, [(526.2, ""), (1033.1, unstable), (1051.9, stable)])
+  })
+}
+
+test "a loop is found beside a curve that has several states of its own" with scenarios {
+  with_tool(() => {
+    report = rejection(samples.loop_beside_ignition_json, "100,0,1")
+    expect report.count("ignition") == 1 and report.count("extinction") == 1
+    expect_listed(report, 532, [
+      (538.5, ""),
+      (635.5, "unstable"),
+      (692.3, ""),
+      (781.4, "overheats, loop"),
+      (867.4, "unstable, overheats, loop"),
+    ])
   })
 }

@@ -6,6 +6,12 @@ import ./studies { Gas, Metal, Pellet, Reaction, Reactions, Shape, Study }
 
 pub const oxidation_json: Str = embed "../examples/oxidation.json"
 
+// Each of these has a closed loop of states, when a little metal lies deep below a heavy shell.
+pub const closed_loop_json: Str = embed "../examples/closed_loop.json"
+pub const loop_at_cold_end_json: Str = embed "../test/studies/loop_at_cold_end.json"
+pub const loop_at_hot_end_json: Str = embed "../test/studies/loop_at_hot_end.json"
+pub const loop_beside_ignition_json: Str = embed "../test/studies/loop_beside_ignition.json"
+
 pub fn oxidation() -> Study {
   studies.parse(oxidation_json) catch _ { panic("the example is valid") }
 }

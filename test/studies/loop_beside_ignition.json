@@ -1,0 +1,16 @@
+{
+  "pellet": {
+    "shape": "sphere",
+    "radius_mm": 1.2,
+    "diffusivity_m2_per_s": 8.4e-6,
+    "conductivity_w_per_m_k": 0.057,
+    "max_temperature_k": 700
+  },
+  "film": { "mass_transfer_m_per_s": 0.025, "heat_transfer_w_per_m2_k": 760 },
+  "gas": { "reactant_mol_per_m3": 14, "low_temperature_k": 500, "high_temperature_k": 540 },
+  "reactions": {
+    "reference_temperature_k": 520,
+    "main": { "rate_per_portion_per_s": 0.0082, "activation_kj_per_mol": 130, "heat_kj_per_mol": 190 }
+  },
+  "metal": { "portions": 101, "layers": 3 }
+}
