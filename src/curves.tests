@@ -1,3 +1,4 @@
+import ./inward_shooting
 import ./relaxation { Reference }
 import ./samples { is_within, oxidation, placement_of, reaction, sketch, textbook }
 import ./shooting
@@ -185,6 +186,46 @@ test "a steady reaction that would cool the whole pellet below 0 K has no curve"
   // Making 2.69 mol/m³ a second draws 538 W/m² through the film, which takes 5.38 K.
   expect trace_curve(study, placement).states_at(470.0)[0].peak_k.is_near(470.0 - 5.38, 0.01)
   expect trace_curve(study.reaching(4.0), placement) fails Untraceable.stalled(_)
+}
+
+type Base = Int where 0 <= it <= 3
+
+// A little metal deep below a heavy shell, which is where closed loops are common.
+data CoreAndShell { base: Base, shell: Dial, conductivity: Dial, warmth: Dial }
+
+fn CoreAndShell.portions(self) -> List<Int> {
+  [[100, 30, 60, 200][@shell]] + List.filled([1, 4, 3, 1][@base], 0) + [1]
+}
+
+fn CoreAndShell.study(self) -> Study {
+  var study = studies.parse(
+    [
+      samples.closed_loop_json,
+      samples.loop_at_cold_end_json,
+      samples.loop_at_hot_end_json,
+      samples.loop_beside_ignition_json,
+    ][@base]
+  )
+  study.metal = samples.budget_of(@portions())
+  study.pellet.conductivity_w_per_m_k *= [1.0, 0.8, 0.9, 1.15][@conductivity]
+  gas_k = study.gas.low_temperature_k + 13.0 * F64(@warmth)
+  study.gas = Gas { ..study.gas, low_temperature_k: gas_k, high_temperature_k: gas_k }
+  study
+}
+
+test "every steady state is found once, whether or not it's connected to the rest" (
+  drawn: CoreAndShell,
+) {
+  set_time_limit(120s)
+  (study, portions) = (drawn.study(), drawn.portions())
+  gas_k = study.gas.low_temperature_k
+  found = trace_curve(study, placement_of(portions)).states_at(gas_k)
+  expected = inward_shooting.Problem { study, portions, gas_k }.solutions()
+  expect found.size == expected.size
+  for at, state in found {
+    expect is_within(state.peak_k, expected[at].peak_k, 3e-4)
+    expect is_within(state.consumption, expected[at].consumption, 3e-3)
+  }
 }
 
 test "a hot state is found when both turning points are outside the operating range" {
