@@ -32,36 +32,57 @@ data Point { profile: Profile, tangent: Profile }
 // A point within a step. Its distance is measured along the tangent at the step's start.
 data Stop { distance: F64, point: Point }
 
-// Returns states in the order that the curve passes them, from its cold end until the gas is hotter
-// than `end_k`. Among them are each turning point, each maximum of the peak temperature, and every
-// state whose gas temperature is one of the `marks`, which have to differ from each other.
-pub fn follow(model: Model, end_k: F64, marks: [F64]) -> List<State> {
+// A steady state in full.
+data Waypoint { profile: Profile, course: Course }
+
+// The states in the order that they were passed. Those at the marks are also kept in full.
+pub data Trail { states: List<State> = [], marked: List<Profile> = [] }
+
+fn Trail.extend(edit self, model: Model, take passed: List<Waypoint>, marks: [F64]) {
+  @states.append(passed.map(waypoint => model.summarize(waypoint.profile, waypoint.course)))
+  for waypoint in take passed {
+    if marks.has(waypoint.profile.gas_k) { @marked.push(waypoint.profile) }
+  }
+}
+
+// Follows the curve from its cold end until the gas is hotter than `end_k`. Among its states are
+// each turning point, each maximum of the peak temperature, and every state whose gas temperature
+// is one of the `marks`, which have to differ from each other.
+pub fn follow(model: Model, end_k: F64, marks: [F64]) -> Trail {
   // A curve that stalls on the way is never passed off as a whole one.
   claim if succeeds {
-    any state in result { state.gas_k > end_k }
+    any state in result.states { state.gas_k > end_k }
   }
 
-  var here = first_point(model), distance = F64.infinity()
-  var found: List<State> = [here.state(model)]
+  var here = Stop { distance: F64.infinity(), point: first_point(model) }, trail = Trail {}
+  trail.extend(model, [here.point.waypoint()], marks)
   for _ in 0..max_steps {
-    invariant any state in found { identical(state.gas_k, here.profile.gas_k) }
+    invariant any state in trail.states { identical(state.gas_k, here.point.profile.gas_k) }
 
-    if here.profile.gas_k > end_k { return found }
+    if here.point.profile.gas_k > end_k { return trail }
 
-    stride = stride_k(model, here)
-    distance = min(distance, stride / here.tangent.largest(temperature))
-    if not (distance > 1e-9 * stride) { break }
-
-    if stop_at(model, here, distance) is some(next) and is_smooth_step(here, next.point, stride) {
-      found.append(states_within(model, here, next, marks))
-      here = next.point
-      distance *= 1.5
-    } else {
-      distance /= 2.0
-    }
+    next = step_from(model, here)
+    trail.extend(model, waypoints_within(model, here.point, next, marks), marks)
+    here = next
   }
 
-  fail Stalled { gas_k: here.profile.gas_k }
+  fail Stalled { gas_k: here.point.profile.gas_k }
+}
+
+// Tries a longer step than the one that led here, and halves it until the curve is smooth along it.
+fn step_from(model: Model, here: Stop) -> Stop {
+  from = here.point
+  stride = stride_k(model, from)
+  var distance = min(1.5 * here.distance, stride / from.tangent.largest(temperature))
+  while distance > 1e-9 * stride {
+    if stop_at(model, from, distance) is some(next) and is_smooth_step(from, next.point, stride) {
+      return next
+    }
+
+    distance /= 2.0
+  }
+
+  fail Stalled { gas_k: from.profile.gas_k }
 }
 
 fn first_point(model: Model) -> Point {
@@ -129,39 +150,47 @@ fn may_hide_turns(from: Point, to: Point, mean_slope: F64) -> Bool {
 }
 
 // Returns the notable states that a step passes, in order, and then the state at its end.
-fn states_within(model: Model, from: Point, end: Stop, marks: [F64]) -> List<State> {
+fn waypoints_within(model: Model, from: Point, end: Stop, marks: [F64]) -> List<Waypoint> {
   claim if succeeds {
-    any state in result { identical(state.gas_k, end.point.profile.gas_k) }
+    any waypoint in result { identical(waypoint.profile.gas_k, end.point.profile.gas_k) }
   }
 
   start = Stop { distance: 0.0, point: from }
-  var found = List<(F64, State)>()
+  var found = List<(F64, Waypoint)>()
   if from.course() == end.point.course() {
     found.append(crossings(model, from, start, end, marks))
   } else {
     turn = locate(model, from, start, end, point => point.tangent.gas_k)
     course: Course = if from.course() == :forward { :ignition } else { :extinction }
     found.append(crossings(model, from, start, turn, marks))
-    found.push((turn.distance, model.summarize(turn.point.profile, course)))
+    found.push((turn.distance, Waypoint { profile: turn.point.profile, course }))
     found.append(crossings(model, from, turn, end, marks))
   }
 
   if from.peak_slope() > 0.0 and end.point.peak_slope() < 0.0 {
     summit = locate(model, from, start, end, point => point.peak_slope())
-    found.push((summit.distance, summit.point.state(model)))
+    found.push((summit.distance, summit.point.waypoint()))
   }
 
-  found.push((end.distance, end.point.state(model)))
-  found.sorted_by(((distance, _)) => distance).map(((_, state)) => state)
+  found.push((end.distance, end.point.waypoint()))
+  found.sorted_by(((distance, _)) => distance).map(((_, waypoint)) => waypoint)
 }
 
 // The states at the marks between two stops that have no turning point between them, each with its
 // distance.
-fn crossings(model: Model, from: Point, near: Stop, far: Stop, marks: [F64]) -> List<(F64, State)> {
+fn crossings(
+  model: Model,
+  from: Point,
+  near: Stop,
+  far: Stop,
+  marks: [F64],
+) -> List<(F64, Waypoint)> {
   (near_k, far_k) = (near.point.profile.gas_k, far.point.profile.gas_k)
   marks.filter(mark => min(near_k, far_k) < mark < max(near_k, far_k)).map(mark => {
     stop = locate(model, from, near, far, point => point.profile.gas_k - mark)
-    (stop.distance, State { ..stop.point.state(model), gas_k: mark })
+    var waypoint = stop.point.waypoint()
+    waypoint.profile.gas_k = mark
+    (stop.distance, waypoint)
   })
 }
 
@@ -200,4 +229,4 @@ fn Point.course(self) -> Course {
 
 fn Point.peak_slope(self) -> F64 { @tangent.nodes[@profile.hottest_node()][temperature] }
 
-fn Point.state(self, model: Model) -> State { model.summarize(@profile, @course()) }
+fn Point.waypoint(self) -> Waypoint { Waypoint { profile: @profile, course: @course() } }

@@ -2,7 +2,7 @@ import ./samples { is_within, placement_of, reaction, textbook }
 import ./studies { Film, Reaction, Shape, Study }
 
 fn curve_of(study: Study, marks: [F64] = []) -> List<State> {
-  follow(Model(study, placement_of([1]), 0.1), balances.hot_end_k(study), marks)
+  follow(Model(study, placement_of([1]), 0.1), balances.hot_end_k(study), marks).states
 }
 
 fn turns_of(study: Study) -> List<State> {
@@ -152,7 +152,7 @@ test "the curve doesn't turn beyond either of its ends" (
   cold_k = Model(study, placement, 0.4).cold_end_k()
   hot_k = balances.hot_end_k(study)
   colder_k = min(0.8 * cold_k, 10_000.0 / 2.0.powi(main.steepness) / 30.0)
-  curve = follow(Model(study.reaching(colder_k), placement, 0.4), 3.0 * hot_k, [])
+  curve = follow(Model(study.reaching(colder_k), placement, 0.4), 3.0 * hot_k, []).states
 
   start = curve.find_where(state => state.gas_k >= cold_k) else panic("it passes the cold end")
   end = curve.find_where(state => state.gas_k > hot_k) else panic("it passes the hot end")
@@ -164,7 +164,7 @@ test "the curve is followed through gas far below 0 K, around a core that's bare
   set_time_limit(120s)
   var study = textbook(:slab, reaction(2.861, 0.0293, 20.0), layers: 2)
   study.reactions.decay = reaction(3e-4, 30.0, -20.0)
-  curve = follow(Model(study, placement_of([1, 0]), 0.4), 500.0, [500.0])
+  curve = follow(Model(study, placement_of([1, 0]), 0.4), 500.0, [500.0]).states
   expect curve.any(state => state.gas_k < -1000.0)
   expect curve.count(state => state.gas_k == 500.0) == 1
 }

@@ -70,11 +70,11 @@ pub fn trace_curve(study: Study, placement: Placement, also_at_k: F64? = none) -
 
 fn trace_on_mesh(study: Study, placement: Placement, marks: [F64], growth: F64) -> Curve {
   model = Model(study, placement, growth) catch _ { fail Untraceable.overflow }
-  found = continuation.follow(model, balances.hot_end_k(study), marks) catch Stalled(stall) {
+  trail = continuation.follow(model, balances.hot_end_k(study), marks) catch Stalled(stall) {
     fail Untraceable.stalled(stall.gas_k)
   }
 
-  Curve(without_cold_ignitions(found))
+  Curve(without_cold_ignitions(trail.states))
 }
 
 // An ignition in gas colder than `coldest_turn_k` becomes an ordinary state, and so does the
