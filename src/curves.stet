@@ -5,7 +5,8 @@ import ./placements { Placement }
 import ./states { State, coldest_turn_k }
 import ./studies { Gas, Study }
 
-// The states are in the order that the curve passes them, from its cold end to its hot one.
+// The states are in the order that the curve passes them, from its cold end to its hot one. Any
+// closed loops apart from it come next, coolest first and each once round.
 pub type Curve { pub readonly states: List<State> }
   // A NaN would slip through every comparison of temperatures or yields.
   claim every state in @states { state.is_finite() }
@@ -113,14 +114,33 @@ fn Curve.passes_through(self, gas_k: F64) -> List<State> {
   @states.filter(state => state.gas_k == gas_k)
 }
 
-// The turning points above absolute zero, in the order that the curve passes them.
-pub fn Curve.turning_points(self) -> List<State> {
-  @states.filter(state => state.is_turning_point() and state.gas_k > 0.0)
+// The states of the connected curve alone.
+fn Curve.connected(self) -> List<State> { @states.filter(state => state.loop_number is none) }
+
+// The states of each closed loop.
+pub fn Curve.loops(self) -> List<[State]> {
+  @states.chunks_by(state => state.loop_number).filter(run => run[0].loop_number is not none)
 }
 
-// Whether there's a hot state that keeps itself alight however cold the gas is.
+// Each pair of states that the curve or a loop passes one after the other.
+pub fn Curve.legs(self) -> List<(State, State)> {
+  var legs = List<(State, State)>()
+  for run in @states.chunks_by(state => state.loop_number) {
+    for at in 1..run.size { legs.push((run[at - 1], run[at])) }
+    if run[0].loop_number is not none { legs.push((run[run.size - 1], run[0])) }
+  }
+
+  legs
+}
+
+// The connected curve's turning points above absolute zero, in the order that it passes them.
+pub fn Curve.turning_points(self) -> List<State> {
+  @connected().filter(state => state.is_turning_point() and state.gas_k > 0.0)
+}
+
+// Whether the connected curve has a hot state that keeps itself alight however cold the gas is.
 pub fn Curve.survives_any_cooling(self) -> Bool {
-  @states.any(state => state.course == :extinction and state.gas_k <= 0.0)
+  @connected().any(state => state.course == :extinction and state.gas_k <= 0.0)
 }
 
 // States are paired by their order along the curve. Those that use up the reactant all have the

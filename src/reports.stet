@@ -29,7 +29,10 @@ pub fn trace_report(study: Study, placement: Placement, curve: Curve, verdict: V
   )
 
   sampled = curves.sample_temperatures(study.gas).flat_map(gas_k => curve.states_at(gas_k))
-  middle = paragraphs([turning_point_section(curve, study), "States across the operating range:"])
+  var sections: List<Text> = [turning_point_section(curve, study)]
+  if not curve.loops().is_empty() { sections.push(curve.loops().map(loop_line).join("\n")) }
+  sections.push("States across the operating range:")
+  middle = paragraphs(sections)
   "{verdict_summary(study, placement, verdict)}\n\n{middle}\n{listing(sampled, study)}"
 }
 
@@ -75,13 +78,20 @@ fn turning_point_section(curve: Curve, study: Study) -> Text {
   section
 }
 
-// The states in the order that the curve passes them, apart from any in gas below absolute zero.
+fn loop_line(round: [State]) -> Text {
+  (coldest_k, hottest_k) = states.gas_span(round)
+  span = "from {kelvin(max(coldest_k, 0.0))} K to {kelvin(hottest_k)} K"
+  "A closed loop of states lies apart from the curve, in gas {span}."
+}
+
+// The curve's states in order and then each loop's, apart from any in gas below absolute zero.
 pub fn curve_csv(curve: Curve) -> Text {
   var text = "gas_k,surface_k,peak_k,yield_mol_per_m3_s,consumption_mol_per_m3_s,course"
   for state in curve.states {
     if state.gas_k <= 0.0 { continue }
+    course = if state.loop_number is none { state.course.name } else { "loop" }
     text.add("\n{state.gas_k},{state.surface_k},{state.peak_k},")
-    text.add("{state.yield},{state.consumption},{state.course.name}")
+    text.add("{state.yield},{state.consumption},{course}")
   }
 
   text
@@ -234,10 +244,11 @@ fn remarks(state: State, study: Study) -> List<Text> {
   var words: List<Text> = match state.course {
     :forward => []
     :backward => ["unstable"]
-    :ignition | :extinction => [state.course.name]
+    :ignition | :extinction => if state.loop_number is none { [state.course.name] } else { [] }
   }
 
   if verdicts.overheats(state, study) { words.push("overheats") }
+  if state.loop_number is not none { words.push("loop") }
   words
 }
 

@@ -89,3 +89,63 @@ test "depths have three decimals from a radius of 1 mm, and one more for each te
   bottom = depths(placement_of([0, 1]), study).cut('-').1 else panic("there are two depths")
   expect bottom.to_float() is some(mm) and samples.is_within(mm, study.pellet.radius_mm, 1e-3)
 }
+
+// A plain curve, and two loops. The first reaches below 0 K, and turns at exactly 500 K.
+fn looped() -> Curve {
+  first = [
+    state(:ignition, 500.0, 900.0, 5.0),
+    state(:backward, 100.0, 850.0, 6.0),
+    state(:extinction, -20.0, 800.0, 7.0),
+  ]
+  second = [
+    state(:ignition, 530.04, 720.0, 2.0),
+    state(:backward, 500.0, 750.0, 3.0),
+    state(:extinction, 450.06, 700.0, 4.0),
+    state(:forward, 500.0, 550.0, 8.0),
+  ]
+  Curve(
+    [state(:forward, 500.0, 600.0, 1.0)]
+      + first.map(on_loop => State { ..on_loop, loop_number: 0 })
+      + second.map(on_loop => State { ..on_loop, loop_number: 1 })
+  )
+}
+
+test "trace gives each loop a line, and lists its states but not its turning points" {
+  var study = oxidation()
+  study.gas.low_temperature_k = 500.0
+  study.gas.high_temperature_k = 500.0
+  verdict = verdicts.judge(looped(), study)
+  expect not looped().survives_any_cooling()
+  expect trace_report(study, placement_of([6, 6]), looped(), verdict) == """
+    Placement 6,6 is rejected in gas from 500 K to 500 K.
+    Hottest state: 900.0 K, in gas at 500.0 K. The limit is 700 K.
+    Mean yield: 1.000 in the least productive states, 8.000 in the most.
+
+    The curve has no ignition or extinction.
+
+    A closed loop of states lies apart from the curve, in gas from 0.0 K to 500.0 K.
+    A closed loop of states lies apart from the curve, in gas from 450.1 K to 530.0 K.
+
+    States across the operating range:
+    gas K  surface K  peak K  yield  selectivity
+    500.0      549.0   550.0  8.000        80.0%  loop
+    500.0      599.0   600.0  1.000        10.0%
+    500.0      749.0   750.0  3.000        30.0%  unstable, overheats, loop
+    500.0      899.0   900.0  5.000        50.0%  overheats, loop
+
+    Yield is the product that leaves, in mol per m³ of pellet per second.
+    """
+}
+
+test "the CSV has each loop's states after the curve's" {
+  expect curve_csv(looped()) == """
+    gas_k,surface_k,peak_k,yield_mol_per_m3_s,consumption_mol_per_m3_s,course
+    500,599,600,1,10,forward
+    500,899,900,5,10,loop
+    100,849,850,6,10,loop
+    530.04,719,720,2,10,loop
+    500,749,750,3,10,loop
+    450.06,699,700,4,10,loop
+    500,549,550,8,10,loop
+    """
+}

@@ -1,7 +1,8 @@
 // What's reported of one steady state.
 
 // Whether the gas is getting hotter or colder as the curve passes a state on its way from the cold
-// end to the hot one, or else which kind of turning point the state is.
+// end to the hot one, or else which kind of turning point the state is. A loop is gone round in the
+// direction that makes its `backward` states unstable, as the curve's are.
 pub type Course = forward | ignition | backward | extinction
 
 // The reports couldn't tell a colder turning point from 0 K.
@@ -12,8 +13,9 @@ pub data State {
   gas_k: F64,
   surface_k: F64,
   peak_k: F64,
-  consumption: F64,  // The reactant that's used, in mol per m³ of pellet per second.
-  yield: F64,        // The product that leaves the pellet, in the same units.
+  consumption: F64,          // The reactant that's used, in mol per m³ of pellet per second.
+  yield: F64,                // The product that leaves the pellet, in the same units.
+  loop_number: Int? = none,  // Which closed loop it's on, if it isn't on the connected curve.
 }
 
 pub fn State.is_turning_point(self) -> Bool { @course is :ignition | :extinction }
@@ -29,4 +31,10 @@ pub fn State.is_finite(self) -> Bool {
 // This is none if the pellet is so cold that the rate is too small to represent.
 pub fn State.selectivity(self) -> F64? {
   if @consumption >= F64.smallest_normal() { @yield / @consumption } else { none }
+}
+
+// The coldest and the hottest gas that some states are in.
+pub fn gas_span(among: [State]) -> (F64, F64) {
+  sorted = among.map(state => state.gas_k).sorted()
+  (sorted[0], sorted[sorted.size - 1])
 }

@@ -1,4 +1,4 @@
-// Judges one placement by the part of its curve that's in the operating range.
+// Judges one placement by the parts of its curve and its loops that are in the operating range.
 import ./curves { Curve, Untraceable }
 import ./states { State }
 import ./studies { Gas, Study }
@@ -62,13 +62,14 @@ pub fn overheats(state: State, study: Study) -> Bool {
 // Averages over the operating range, in slices that each end at a state's gas temperature. No
 // branch begins or ends within a slice, so a jump in yield is counted exactly where it happens.
 fn mean_yields(curve: Curve, gas: Gas) -> Yields {
+  legs = curve.legs()
   width = gas.high_temperature_k - gas.low_temperature_k
-  if width == 0.0 { return yields_at(curve, gas.low_temperature_k) }
+  if width == 0.0 { return yields_at(curve, legs, gas.low_temperature_k) }
 
   edges = curve.states.map(state => state.gas_k).filter(gas_k => gas.operates_at(gas_k)).sorted()
   var mean = Yields { lowest: 0.0, highest: 0.0 }
   for at in 1..edges.size {
-    middle = yields_at(curve, (edges[at - 1] + edges[at]) / 2.0)
+    middle = yields_at(curve, legs, (edges[at - 1] + edges[at]) / 2.0)
     share = (edges[at] - edges[at - 1]) / width
     mean.lowest += share * middle.lowest
     mean.highest += share * middle.highest
@@ -77,11 +78,10 @@ fn mean_yields(curve: Curve, gas: Gas) -> Yields {
   mean
 }
 
-// Takes the curve to be straight between one state and the next.
-fn yields_at(curve: Curve, gas_k: F64) -> Yields {
+// Takes each of the curve's legs to be straight.
+fn yields_at(curve: Curve, legs: [(State, State)], gas_k: F64) -> Yields {
   var yields = curve.states_at(gas_k).map(state => state.yield)
-  for at in 1..curve.states.size {
-    (from, to) = (curve.states[at - 1], curve.states[at])
+  for (from, to) in legs {
     if min(from.gas_k, to.gas_k) < gas_k < max(from.gas_k, to.gas_k) {
       along = (gas_k - from.gas_k) / (to.gas_k - from.gas_k)
       yields.push(from.yield + along * (to.yield - from.yield))

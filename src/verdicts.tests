@@ -25,6 +25,16 @@ test "the mean yields jump at the turning points" {
   expect mean.highest.is_near(0.2 * 1.0 + 0.8 * 6.0, 1e-12)
 }
 
+// The loop is a triangle, whose lowest side runs from its last state back to its first.
+test "a loop counts for both mean yields, all the way round and only where it lies" {
+  connected = sketch([(470.0, 480.0, 3.0), (520.0, 530.0, 3.0)]).states
+  round = sketch([(480.0, 600.0, 1.0), (490.0, 650.0, 9.0), (500.0, 600.0, 1.0)]).states
+  curve = Curve(connected + round.map(state => State { ..state, loop_number: 0 }))
+  mean = judge(curve, oxidation()).mean_yields
+  expect mean.lowest.is_near(0.6 * 3.0 + 0.4 * 1.0, 1e-12)
+  expect mean.highest.is_near(0.6 * 3.0 + 0.4 * 5.0, 1e-12)
+}
+
 test "a mean yield that overflows gives no verdict" {
   curve = sketch([(470.0, 480.0, -1e308), (520.0, 530.0, 1e308)])
   expect judge(curve, oxidation()) fails Untraceable.overflow
