@@ -12,12 +12,16 @@ import ./studies { Study }
 
 // The resistance reaches to the next node outward. The last node is the surface, and its is the
 // film's.
-data Node { portions: F64, resistance: Vector }
+data Node { portions: F64, resistance: Vector, is_innermost: Bool = false }
 
 // The study's numbers are each in range, but combine into one that a float can't hold.
 pub data Overflow {}
 
-pub type Model { study: Study, laws: List<RateLaw>, nodes: List<Node> }
+// It warms the deepest metal, in gas that's held at `gas_k`. `steps` has how much each node's
+// difference from the next one outward changes, for each kelvin that it's turned up.
+data Heater { gas_k: F64, steps: List<F64> }
+
+pub type Model { study: Study, laws: List<RateLaw>, nodes: List<Node>, heater: Heater? = none }
 
 // A smaller `growth` makes a finer mesh.
 pub fn Model.new(study: Study, placement: Placement, growth: F64) -> Model {
@@ -28,9 +32,32 @@ pub fn Model.new(study: Study, placement: Placement, growth: F64) -> Model {
   if not hottest_k.is_finite() or penetration_depth.is_nan() { fail Overflow {} }
 
   var nodes = mesh.cells(study.pellet.shape, placement, penetration_depth / 4.0, growth)
-    .map(cell => Node { portions: cell.portions, resistance: [cell.resistance; 3] })
+    .map(cell => Node {
+      portions: cell.portions,
+      resistance: [cell.resistance; 3],
+      is_innermost: cell.is_innermost,
+    })
+
   nodes.push(Node { portions: 0.0, resistance: film_resistance(study) })
   Model { study, laws, nodes }
+}
+
+// The same pellet in gas that's held at `gas_k`, with a heater in the inner half of its deepest
+// metal, from where it's less likely to light the metal further out first. In this model,
+// a profile's `gas_k` is the heater's setting: the temperature that the center would have if
+// nothing reacted. So a profile whose `gas_k` is the gas's has the heater off, and fits both
+// models.
+pub fn Model.heated(self, gas_k: F64) -> Model {
+  var flow = 0.0, rises = List<F64>()
+  for node in @nodes {
+    if node.is_innermost { flow += node.portions }
+    rises.push(flow * node.resistance[temperature])
+  }
+
+  total = rises.sum()
+  var steps = rises.map(rise => rise / total)
+  steps[steps.size - 1] -= 1.0  // This takes back the rise of the gas beyond the last node.
+  Model { ..self, heater: Heater { gas_k, steps } }
 }
 
 fn film_resistance(study: Study) -> Vector {
@@ -43,7 +70,7 @@ fn film_resistance(study: Study) -> Vector {
 }
 
 // No part of the pellet differs from the gas by more than this, even with all the reactant used.
-fn greatest_rise_k(study: Study) -> F64 {
+pub fn greatest_rise_k(study: Study) -> F64 {
   inside = kinetics.rate_laws(study).sum(law => law.uptake[temperature].abs())
   if study.film is none { return inside }
   film = film_resistance(study)
@@ -110,7 +137,7 @@ pub fn Model.empty_profile(self, gas_k: F64) -> Profile {
 pub data Line { through: Profile, per_kelvin: Profile, orientation: F64 }
 
 // A node's correction is `gain × (the next node's correction - drop)`.
-data Link { gain: Matrix, drop: Vector }
+data Link { gain: Matrix, drop: Vector, drop_per_kelvin: Vector }
 
 // Solves the balances, linearized about `guess`, which is one step of Newton's method. Folding the
 // ladder up from the center, rather than eliminating in a matrix of conductances, loses no digits
@@ -118,17 +145,27 @@ data Link { gain: Matrix, drop: Vector }
 // only applied to corrections, whose rounding errors shrink as the guess improves.
 pub fn Model.solve_near(self, guess: Profile) -> Line {
   var inside = Uptake {}, extra_flow = zero, links = List<Link>(), orientation = 1.0
+  var flow_per_kelvin = zero
   links.reserve(@nodes.size)
   for at, node in @nodes {
     inside.add_reactions(@laws, node.portions, guess.nodes[at])
     needed = multiply_each(node.resistance, add(inside.rate, extra_flow))
-    drop = subtract(needed, subtract(guess.outside(at), guess.nodes[at]))
+    var drop = subtract(needed, subtract(guess.outside(at), guess.nodes[at]))
     loss = identity.plus(inside.slope.scale_rows(node.resistance))
     gain = loss.inverse()
     orientation *= loss.determinant().sign()
     inside.slope = inside.slope.times(gain)
+
+    var drop_per_kelvin = zero
+    if @heater is some(heater) {
+      drop[temperature] -= heater.steps[at] * (guess.gas_k - heater.gas_k)
+      drop_per_kelvin = multiply_each(node.resistance, flow_per_kelvin)
+      drop_per_kelvin[temperature] -= heater.steps[at]
+      flow_per_kelvin = subtract(flow_per_kelvin, inside.slope.apply(drop_per_kelvin))
+    }
+
     extra_flow = subtract(extra_flow, inside.slope.apply(drop))
-    links.push(Link { gain, drop })
+    links.push(Link { gain, drop, drop_per_kelvin })
   }
 
   var through = copy guess
@@ -136,7 +173,7 @@ pub fn Model.solve_near(self, guess: Profile) -> Line {
   var correction = zero, response: Vector = [0.0, 0.0, 1.0]
   for at, link in reverse links {
     correction = link.gain.apply(subtract(correction, link.drop))
-    response = link.gain.apply(response)
+    response = link.gain.apply(subtract(response, link.drop_per_kelvin))
     through.nodes[at] = add(guess.nodes[at], correction)
     per_kelvin.nodes[at] = response
   }

@@ -57,3 +57,27 @@ test "all the heat that's released leaves through the film" {
   watts_per_m3 = 200e3 * state.consumption + 150e3 * (state.consumption - state.yield)
   expect is_within(100.0 * (state.surface_k - 500.0) * 3.0 / 0.003, watts_per_m3, 1e-9)
 }
+
+test "with no reaction, a heater brings the center to its setting, and leaves the gas alone" {
+  film = Film { mass_transfer_m_per_s: 0.005, heat_transfer_w_per_m2_k: 1.0 }
+  study = Study { ..textbook(:slab, reaction(1.0), layers: 2), film }
+  heated = Model(study, placement_of([0, 1]), 0.04).heated(500.0)
+  profile = heated.solve_near(heated.empty_profile(600.0)).through
+
+  // The heater fills the inner quarter, so the slab resists 7/8 as much as the film does.
+  state = heated.summarize(profile, :forward)
+  expect state.peak_k.is_near(600.0, 1e-9)
+  expect state.surface_k.is_near(500.0 + 100.0 * 8.0 / 15.0, 0.2)
+}
+
+test "a heated pellet's line says how it answers a change in the setting" {
+  heated = Model(samples.oxidation(), placement_of([6, 0, 0, 0, 0, 6]), 0.2).heated(480.0)
+  [before, after] = [520.0, 520.001].map(setting_k => {
+    var line = heated.solve_near(heated.empty_profile(setting_k))
+    for _ in 0..10 { line = heated.solve_near(line.through) }
+    line
+  }) else panic("there are two settings")
+
+  predicted = before.through.moved(before.per_kelvin, 0.001)
+  expect after.through.minus(predicted).largest(temperature) < 1e-7
+}

@@ -8,12 +8,14 @@ import ./states { Course, State }
 // The curve couldn't be followed beyond this gas temperature.
 pub data Stalled { gas_k: F64 }
 
-// A step aims to change the logarithm of a rate constant by this much. That keeps a straight line
-// between two states within about 0.1% of the true yield.
-const rate_change_per_step = 0.08
-
-// The cosine of the sharpest bend that's accepted in one step.
-const least_alignment = 0.995
+// A step aims to change the logarithm of a rate constant by `rate_change`. `least_alignment` is the
+// cosine of the sharpest bend that's accepted in one step. A careful pace keeps a straight line
+// between two states within about 0.1% of the true yield. A brisk one only has to stay on the
+// curve.
+table Pace | rate_change: F64 | least_alignment: F64 {
+  careful  | 0.08             | 0.995
+  brisk    | 0.8              | 0.95
+}
 
 // Newton's method converges quadratically, so the error that's left is far below its last change.
 const newton_tolerance = 1e-7
@@ -24,6 +26,7 @@ const root_tolerance = 1e-6
 
 // These only stop a search that's getting nowhere. A curve usually takes a few hundred steps.
 const max_steps = 100_000
+const max_heater_steps = 1000
 const max_root_iterations = 200
 
 // A steady state, and the curve's direction there, which has a length of 1.
@@ -61,7 +64,7 @@ pub fn follow(model: Model, end_k: F64, marks: [F64]) -> Trail {
 
     if here.point.profile.gas_k > end_k { return trail }
 
-    next = step_from(model, here)
+    next = step_from(model, here, :careful)
     trail.extend(model, waypoints_within(model, here.point, next, marks), marks)
     here = next
   }
@@ -69,13 +72,44 @@ pub fn follow(model: Model, end_k: F64, marks: [F64]) -> Trail {
   fail Stalled { gas_k: here.point.profile.gas_k }
 }
 
+// Turns up a heater in a steady state's deepest metal, until its setting is above `end_k`. Where
+// that metal ignites, the heater has to be turned back down, so this returns each other steady
+// state that it passes with the heater just off. If it can't go on, it returns those found so far.
+pub fn heat_from(model: Model, start: Profile, end_k: F64) -> List<Profile> {
+  heated = model.heated(start.gas_k)
+  var here = start_at(heated, start), found = List<Profile>()
+  for _ in 0..max_heater_steps {
+    if here.point.profile.gas_k > end_k { break }
+
+    next = step_from(heated, here, :brisk) catch _ { break }
+
+    // Most steps are too far from the heater being off to be worth searching.
+    if (here.point.profile.gas_k - start.gas_k).abs() < 2.0 * next.distance {
+      passed = waypoints_within(heated, here.point, next, [start.gas_k]) catch _ { break }
+      found.append(
+        passed.map(waypoint => waypoint.profile).filter(profile => profile.gas_k == start.gas_k)
+      )
+    }
+
+    here = next
+  }
+
+  found
+}
+
+fn start_at(model: Model, profile: Profile) -> Stop {
+  tangent = tangent_of(model.solve_near(profile))
+  Stop { distance: F64.infinity(), point: Point { profile, tangent } }
+}
+
 // Tries a longer step than the one that led here, and halves it until the curve is smooth along it.
-fn step_from(model: Model, here: Stop) -> Stop {
+fn step_from(model: Model, here: Stop, pace: Pace) -> Stop {
   from = here.point
-  stride = stride_k(model, from)
+  stride = stride_k(model, from, pace)
   var distance = min(1.5 * here.distance, stride / from.tangent.largest(temperature))
   while distance > 1e-9 * stride {
-    if stop_at(model, from, distance) is some(next) and is_smooth_step(from, next.point, stride) {
+    if stop_at(model, from, distance) is some(next)
+        and is_smooth_step(from, next.point, stride, pace) {
       return next
     }
 
@@ -94,12 +128,12 @@ fn first_point(model: Model) -> Point {
 
 // How far any node's temperature should move in one step. The lower bound is for a reaction so
 // steep that it's frozen, and the upper one for a reaction that hardly depends on temperature.
-fn stride_k(model: Model, point: Point) -> F64 {
+fn stride_k(model: Model, point: Point, pace: Pace) -> F64 {
   peak_k = point.profile.peak_k()
 
   // In gas far below 0 K, the nodes that move the most are those where nothing reacts.
   frozen_k = max(peak_k, -point.profile.gas_k) / 100.0
-  rate_change_per_step * min(max(model.e_folding_k(peak_k), frozen_k), peak_k / 2.0)
+  pace.rate_change * min(max(model.e_folding_k(peak_k), frozen_k), peak_k / 2.0)
 }
 
 // Moves along the tangent, and then returns to the curve at right angles to it.
@@ -133,12 +167,12 @@ fn tangent_of(line: Line) -> Profile {
   line.per_kelvin.scaled(line.orientation / line.per_kelvin.length())
 }
 
-fn is_smooth_step(from: Point, to: Point, stride: F64) -> Bool {
+fn is_smooth_step(from: Point, to: Point, stride: F64, pace: Pace) -> Bool {
   chord = to.profile.minus(from.profile)
   length = chord.length()
   chord.largest(temperature) <= 1.5 * stride
-    and from.tangent.dot(to.tangent) >= least_alignment
-    and from.tangent.dot(chord) >= least_alignment * length
+    and from.tangent.dot(to.tangent) >= pace.least_alignment
+    and from.tangent.dot(chord) >= pace.least_alignment * length
     and (length < 1e-3 * stride or not may_hide_turns(from, to, chord.gas_k / length))
 }
 

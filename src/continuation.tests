@@ -66,6 +66,18 @@ test "a mark just inside a turning point has three states, and one just outside 
   expect curve.count(state => state.gas_k == turn.gas_k - inward) == 1
 }
 
+test "a heater leads from a pellet's cool state to the others that its curve has" {
+  study = each(stirred_tank(2000.0), textbook(:sphere, reaction(0.3, 20.0, 0.8)))
+  gas_k = if study.film is none { 500.0 } else { 300.0 }
+  model = Model(study.reaching(gas_k), placement_of([1]), 0.2)
+  on_curve = follow(model, balances.hot_end_k(study), [gas_k]).marked
+  found = heat_from(model, on_curve[0], gas_k + balances.greatest_rise_k(study))
+  expect on_curve.size == 3 and found.size == 2
+  for at, profile in found {
+    expect profile.minus(on_curve[at + 1]).largest(temperature) < 1e-3
+  }
+}
+
 // In these pellets the peak has a maximum on an unstable branch, as the center runs out of
 // reactant.
 test "no state between two that the steps find is hotter than both" {

@@ -7,6 +7,7 @@ import ./studies { Shape }
 pub data Cell {
   portions: F64,
   resistance: F64,  // This reaches to the next cell outward, or from the last one to the surface.
+  is_innermost: Bool,  // Whether it's in the inner half of the deepest zone.
 }
 
 // Neighboring layers that hold equal amounts of metal. `density` is in portions per pellet volume.
@@ -19,9 +20,10 @@ const thinnest_skin = 1e-9
 // of the metal, so cells shrink toward each edge until they resolve one that's `skin` thick. Each
 // is about `growth` wider than its neighbor, as a fraction.
 pub fn cells(shape: Shape, placement: Placement, skin: F64, growth: F64) -> List<Cell> {
-  var centers = List<F64>(), portions = List<F64>()
+  var centers = List<F64>(), portions = List<F64>(), innermost_cells = 0
   for zone in zones(shape, placement) {
     faces = zone.faces(max(skin, thinnest_skin), growth)
+    if centers.is_empty() { innermost_cells = (faces.size - 1) / 2 }
     for at in 1..faces.size {
       centers.push((faces[at - 1] + faces[at]) / 2.0)
       portions.push(zone.density * volume_between(shape, faces[at - 1], faces[at]))
@@ -32,6 +34,7 @@ pub fn cells(shape: Shape, placement: Placement, skin: F64, growth: F64) -> List
   List.filled_by(portions.size, at => Cell {
     portions: portions[at],
     resistance: resistance_between(shape, centers[at], centers[at + 1]),
+    is_innermost: at < innermost_cells,
   })
 }
 
