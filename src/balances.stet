@@ -3,7 +3,7 @@
 // The pellet is a ladder of nodes from its center to its surface. What flows in to a node is what
 // it and all the nodes inside it take up, and each flow needs a difference across a resistance.
 import ./kinetics { RateLaw, Uptake, product, reactant, temperature }
-import ./matrices { Matrix, Vector, add, identity, multiply_each, subtract, zero }
+import ./matrices { Matrix, Vector, add, identity, multiply_each, scale, subtract, zero }
 import ./mesh
 import ./placements { Placement }
 import ./profiles { Profile }
@@ -130,6 +130,33 @@ pub fn Model.e_folding_k(self, kelvin: F64) -> F64 {
 // about it gives the balances with every rate constant held at that temperature.
 pub fn Model.empty_profile(self, gas_k: F64) -> Profile {
   Profile { gas_k, nodes: List.filled(@nodes.size, [0.0, 0.0, gas_k]) }
+}
+
+// A guess on this mesh, from a profile on another mesh of the same pellet.
+pub fn Model.interpolate(self, profile: Profile, from: Model) -> Profile {
+  known = from.depths()
+  nodes = @depths().map(depth => {
+    outer = known.partition_point(other => other > depth)
+    if outer == 0 { return profile.nodes[0] }
+    inward = (depth - known[outer]) / (known[outer - 1] - known[outer])
+    add(
+      profile.nodes[outer],
+      scale(subtract(profile.nodes[outer - 1], profile.nodes[outer]), inward),
+    )
+  })
+
+  Profile { gas_k: profile.gas_k, nodes }
+}
+
+// Each node's resistance to the surface. By that measure, a profile is straight across empty
+// layers.
+fn Model.depths(self) -> List<F64> {
+  var depths = List.filled(@nodes.size, 0.0)
+  for at in reverse 0..@nodes.size - 1 {
+    depths[at] = depths[at + 1] + @nodes[at].resistance[reactant]
+  }
+
+  depths
 }
 
 // The solutions of the linearized balances, one for each gas temperature. `orientation` is the sign

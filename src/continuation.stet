@@ -72,6 +72,56 @@ pub fn follow(model: Model, end_k: F64, marks: [F64]) -> Trail {
   fail Stalled { gas_k: here.point.profile.gas_k }
 }
 
+// Follows the closed loop through a steady state once round, and finds the same kinds of state as
+// `follow`. It fails if it gets to gas that's hotter than `end_k`, since nothing turns back from
+// there.
+pub fn go_round(model: Model, seed: Profile, end_k: F64, marks: [F64]) -> Trail {
+  // The seed may be at a mark, which a lap that began there could count twice or not at all.
+  var here = step_from(model, start_at(model, seed), :careful), trail = Trail {}
+  home = copy here.point
+  for _ in 0..max_steps {
+    if here.point.profile.gas_k > end_k { break }
+
+    next = step_from(model, here, :careful)
+    if return_within(model, here.point, next, home) is some(last) {
+      trail.extend(model, waypoints_within(model, here.point, last, marks), marks)
+      return trail
+    }
+
+    trail.extend(model, waypoints_within(model, here.point, next, marks), marks)
+    here = next
+  }
+
+  fail Stalled { gas_k: here.point.profile.gas_k }
+}
+
+// The steady state nearest to a guess, which may be in slightly different gas.
+pub fn settle(model: Model, guess: Profile) -> Profile {
+  point = advance(model, start_at(model, guess).point, 0.0) else fail Stalled { gas_k: guess.gas_k }
+  point.profile
+}
+
+// The stop within a step at which the curve is back at `home`, if there is one.
+fn return_within(model: Model, from: Point, end: Stop, home: Point) -> Stop? {
+  to_home = home.profile.minus(from.profile)
+  passes_home = home.tangent.dot(to_home) > 0.0
+    and home.tangent.dot(end.point.profile.minus(home.profile)) >= 0.0
+  if not passes_home { return none }
+
+  // Another part of the loop may pass alongside.
+  stop = try stop_at(model, from, from.tangent.dot(to_home))
+  if is_same_place(model, stop.point.profile, home.profile) {
+    Stop { ..stop, point: home }
+  } else {
+    none
+  }
+}
+
+// Two searches find one state to far better than this, which is a small part of a careful step.
+pub fn is_same_place(model: Model, a: Profile, b: Profile) -> Bool {
+  a.minus(b).largest(temperature) < 0.05 * stride_k(model, a, :careful)
+}
+
 // Turns up a heater in a steady state's deepest metal, until its setting is above `end_k`. Where
 // that metal ignites, the heater has to be turned back down, so this returns each other steady
 // state that it passes with the heater just off. If it can't go on, it returns those found so far.
@@ -105,7 +155,7 @@ fn start_at(model: Model, profile: Profile) -> Stop {
 // Tries a longer step than the one that led here, and halves it until the curve is smooth along it.
 fn step_from(model: Model, here: Stop, pace: Pace) -> Stop {
   from = here.point
-  stride = stride_k(model, from, pace)
+  stride = stride_k(model, from.profile, pace)
   var distance = min(1.5 * here.distance, stride / from.tangent.largest(temperature))
   while distance > 1e-9 * stride {
     if stop_at(model, from, distance) is some(next)
@@ -128,11 +178,11 @@ fn first_point(model: Model) -> Point {
 
 // How far any node's temperature should move in one step. The lower bound is for a reaction so
 // steep that it's frozen, and the upper one for a reaction that hardly depends on temperature.
-fn stride_k(model: Model, point: Point, pace: Pace) -> F64 {
-  peak_k = point.profile.peak_k()
+fn stride_k(model: Model, profile: Profile, pace: Pace) -> F64 {
+  peak_k = profile.peak_k()
 
   // In gas far below 0 K, the nodes that move the most are those where nothing reacts.
-  frozen_k = max(peak_k, -point.profile.gas_k) / 100.0
+  frozen_k = max(peak_k, -profile.gas_k) / 100.0
   pace.rate_change * min(max(model.e_folding_k(peak_k), frozen_k), peak_k / 2.0)
 }
 

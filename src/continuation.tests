@@ -180,3 +180,38 @@ test "the curve is followed through gas far below 0 K, around a core that's bare
   expect curve.any(state => state.gas_k < -1000.0)
   expect curve.count(state => state.gas_k == 500.0) == 1
 }
+
+fn looped_model(growth: F64) -> Model {
+  Model(studies.parse(samples.closed_loop_json), placement_of([100, 0, 1]), growth)
+}
+
+// The two states on the example's loop in gas at 640 K.
+fn loop_seeds(model: Model) -> List<Profile> {
+  heat_from(model, follow(model, 641.0, [640.0]).marked[0], 1300.0)
+}
+
+test "a loop is gone round just once, from either of its sides" {
+  model = looped_model(0.4)
+  seed = loop_seeds(model)[each(0, 1)]
+  lap = go_round(model, seed, 700.0, [500.0, 600.0, 640.0])
+  for course in [Course.ignition, Course.extinction] {
+    expect lap.states.count(state => state.course == course) == 1
+  }
+
+  expect lap.marked.map(profile => profile.gas_k).sorted() == [600.0, 600.0, 640.0, 640.0]
+  expect lap.marked.count(profile => is_same_place(model, profile, seed)) == 1
+}
+
+test "a curve that doesn't close is never passed off as a loop" {
+  model = Model(stirred_tank(150.0), placement_of([1]), 0.4)
+  seed = follow(model, 501.0, [400.0]).marked[0]
+  expect go_round(model, seed, 700.0, []) fails Stalled { .. }
+}
+
+test "a state on a loop is found again on a finer mesh" {
+  (coarse, fine) = (looped_model(0.4), looped_model(0.2))
+  side = each(0, 1)
+  carried = settle(fine, fine.interpolate(loop_seeds(coarse)[side], from: coarse))
+  expect carried.gas_k.is_near(640.0, 1.0)
+  expect carried.peak_k().is_near([1124.8, 1024.5][side], 2.0)
+}
