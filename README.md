@@ -1,6 +1,6 @@
 # Inside a Catalyst Pellet
 
-In a porous catalyst pellet, one gas temperature can have both a cool and a hot steady state. This command follows the curve of those states around its turning points, for each placement of a fixed budget of metal. It reports yield, peak temperature, ignition and extinction, and chooses how deep the metal should go.
+In a porous catalyst pellet, one gas temperature can have both a cool and a hot steady state. This command follows the curve of those states around its turning points, for each placement of a fixed budget of metal, and searches for closed loops of states apart from it. It reports yield, peak temperature, ignition and extinction, and chooses how deep the metal should go.
 
 ## Running it
 
@@ -11,6 +11,7 @@ Build it with `stet build`, which writes tmp/main.
     tmp/main trace examples/oxidation.json 6,6,0,0,0,0               # one placement in detail
     tmp/main trace examples/oxidation.json 6,6,0,0,0,0 --csv         # its whole curve, to plot
     tmp/main states examples/oxidation.json 6,6,0,0,0,0 --at 491     # every state in gas at 491 K
+    tmp/main trace examples/closed_loop.json 100,0,1                 # one that overheats on a loop
 
 The pellet is divided into layers of equal volume. A *placement* gives each layer's portions of metal, from the surface inward. A *band* spreads them evenly over neighboring layers, and `choose` tries every depth and width. It refuses to for more than 200 layers, but you can still give it placements. Here's part of its report:
 
@@ -24,12 +25,14 @@ The pellet is divided into layers of equal volume. A *placement* gives each laye
 
 Yield is the product that leaves, in mol per m³ of pellet per second. Low and high yield take the least and the most productive state at each gas temperature, averaged over the operating range. The safe placement with the greatest low yield is chosen. Ignition and extinction are gas temperatures. Depths have three decimals for a radius of 1 mm or more, four from 0.1 mm, five from 0.01 mm, and so on.
 
+A state on a closed loop counts like any other, for the lists, the hottest state, the verdict and both yields. Its remarks end with `loop`, which is also its course in the CSV, where each loop follows the curve. Ignition and extinction are those of the connected curve, and after them `trace` says what gas each loop lies in.
+
 | Exit code | Meaning |
 |-|-|
 | 0 | Done |
 | 1 | `choose` found no safe placement, or `trace` rejected its one |
 | 2 | The command line or the study is wrong |
-| 3 | A curve couldn't be traced. `choose` still compares the others |
+| 3 | A curve, or a loop that was found, couldn't be traced. `choose` still compares the others |
 
 ## The study
 
@@ -47,8 +50,11 @@ Start from [examples/oxidation.json](examples/oxidation.json). Each name ends wi
 
 The balances of matter and heat are solved on finite volumes (src/mesh.stet, src/balances.stet). Pseudo-arclength continuation follows them from gas too cold to react to gas too hot for a second state, however far outside the operating range that leads (src/continuation.stet). The mesh is refined until two in a row agree to 0.03% in temperature and 0.3% in yield, at eleven temperatures across the range, and on where the curve turns (src/curves.stet). So allow a margin of about that size. For a turning point, the 0.03% is of its gas or its peak temperature, whichever is hotter. A yield may also be off by a ten-millionth of the reactant used.
 
-- Only states connected to that curve are found. A closed loop of states apart from it wouldn't be, and "safe" says nothing about one. Such a loop can overheat the pellet, as it does for `100,0,1` in [examples/closed_loop.json](examples/closed_loop.json). Beware of a little metal deep below a heavily loaded shell. No band had a hotter state on a loop, in a trial of over 2,000.
-- A state is marked `unstable` where the curve runs backward. Other states aren't tested for stability or oscillation.
+No slow change of the gas leads to a closed loop, though a hot start may. So at each of those eleven temperatures, and at one outside the range that `states` is asked for, the search holds the gas still and turns up a heater in the deepest metal, until the heater alone would warm the center as much as the reactions ever could (src/loops.stet). Each new state that it passes with the heater just off is on a loop, which is followed all the way round and refined to the same margins.
+
+- **The search doesn't find every loop,** and "safe" says nothing about one that it misses. It misses a loop that lies wholly between two of the eleven temperatures, so a narrower range is searched more closely. It also misses one that heating the deepest metal doesn't lead to, as when that lights a heavier layer first, or where the heating can't be followed in 1,000 steps. Of 3,200 studies drawn to provoke loops, with one reaction, it found some in about 600. In 5, a separate solver found states at those temperatures that the search had missed.
+- The search makes a run about one and a half times as long, and about three times with a loop to follow. A loop that needs much finer meshes than its curve takes longer: in those studies, about one in a hundred took over ten times as long, and the worst took 6 seconds.
+- A state is marked `unstable` where the curve or a loop runs backward. Other states aren't tested for stability or oscillation.
 - Most curves take under a second. Of 2,500 drawn studies with ordinary rates and heats, all were traced, and 5 took over 5 seconds. Of 2,000 that included very steep rates and rises of thousands of kelvin, 3 couldn't be traced, and 24 were stopped after 20 seconds.
 
 ## What's proved, and what's tested
@@ -57,15 +63,18 @@ The proofs are about the states that the solver finds. That it finds the right o
 
 Proved, for every input:
 - **The budget.** Every placement that's traced uses exactly the budget of portions, with no layer over its capacity. `choose` compares just the placements that you give it, or else every band that can hold the metal. The bands are refused exactly when there are over 200 layers. Reading a placement's text, and spreading its metal over the mesh, are only tested.
-- **The states.** `states` prints a row for each state found at your temperature, in order of peak temperature, and no other rows. `trace` does so for each temperature that it samples. Which temperatures those are, what's written in a row, the table of turning points and the CSV's lines are only tested.
-- **The verdict.** A placement is rejected exactly when a state found in the operating range is above the limit. Its hottest state is one of those in the range, and none of them is hotter. The first line of `trace`'s report gives that verdict.
+- **The states.** `states` prints a row for each state found at your temperature, in order of peak temperature, and no other rows. `trace` does so for each temperature that it samples. Which temperatures those are, what's written in a row, the table of turning points, the loops' lines and the CSV's lines are only tested.
+- **The verdict.** A placement is rejected exactly when a state found in the operating range, on the curve or on a loop, is above the limit. Its hottest state is one of those in the range, and none of them is hotter. The first line of `trace`'s report gives that verdict.
 - **The choice.** `choose` prints a row for each placement that it compares, which says "safe" only if that placement's own curve was traced and wasn't rejected. The placement that it names is a safe one, and no safe one has a greater low yield. If any is safe, one is named. Working out the yields, breaking ties and the rest of a row are only tested.
 - **A curve that can't be followed.** Only a curve that got as far as its hot end, which is at or above the top of the operating range, is judged or listed. Otherwise `trace` and `states` print no report, and `choose` leaves that placement out of the choice.
 
 Only tested:
 - The states' temperatures and yields, and the turning points. These are compared with Thiele's and Wheeler's formulas, Frank-Kamenetskii's ignition limits, a stirred tank's closed form, and two separate solvers. One has a single reaction and no film, and also checks three reactions that act as one (src/shooting.tests). The other has a film and all three reactions, and checks the example's hot states and a mean yield across its ignition (src/relaxation.tests). Neither covers reactions with different activation energies in a pellet that has several states even with its surface temperature fixed.
+- That loops are found, followed once round, and leave a placement untraced if they can't be. On generated pellets with one reaction, a heavy shell and a light core, the states are compared with all those of a third solver, which follows no curve (src/inward_shooting.tests). No separate solver checks loops with several reactions.
+- That asking `states` about a temperature in the range changes neither the curve nor its loops, on generated studies.
 - That no state between the computed ones is hotter than the reported peak, on generated studies and on pellets whose peak has a maximum between two steps.
 - That the curve doesn't turn beyond either of its ends, on generated studies that are followed further both ways.
+- Activation energies at or near 0, which are compared with the second solver, and the decimals of a depth.
 - Reading the command line and the study, the messages for errors, and the number that each outcome exits with.
 
-Checked on every run: the ranges of the study's numbers, the convergence of each state, and that every state and mean yield is a finite number. So is the agreement of the two meshes, but only at the eleven temperatures and on the gas temperatures where the curve turns. Other states, such as those outside the range in the CSV, may be less accurate.
+Checked on every run: the ranges of the study's numbers, the convergence of each state, and that every state and mean yield is a finite number. So is the agreement of the two meshes, but only at the eleven temperatures and on the gas temperatures where the curve or a loop turns. Other states, such as those outside the range in the CSV, may be less accurate.

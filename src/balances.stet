@@ -21,7 +21,12 @@ pub data Overflow {}
 // difference from the next one outward changes, for each kelvin that it's turned up.
 data Heater { gas_k: F64, steps: List<F64> }
 
-pub type Model { study: Study, laws: List<RateLaw>, nodes: List<Node>, heater: Heater? = none }
+pub type Model {
+  pub readonly study: Study,
+  laws: List<RateLaw>,
+  nodes: List<Node>,
+  heater: Heater? = none,
+}
 
 // A smaller `growth` makes a finer mesh.
 pub fn Model.new(study: Study, placement: Placement, growth: F64) -> Model {

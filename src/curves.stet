@@ -1,9 +1,11 @@
 // One placement's curve of steady states, on a mesh that's fine enough to trust.
 import ./balances { Model }
 import ./continuation { Stalled }
+import ./loops { Lap }
 import ./placements { Placement }
+import ./profiles { Profile }
 import ./states { State, coldest_turn_k }
-import ./studies { Gas, Study }
+import ./studies { Gas, Positive, Study }
 
 // The states are in the order that the curve passes them, from its cold end to its hot one. Any
 // closed loops apart from it come next, coolest first and each once round.
@@ -19,12 +21,13 @@ pub fn Curve.new(take found: List<State>) -> Curve {
   Curve { states: found }
 }
 
-pub type Untraceable = stalled(gas_k: F64) | unresolved | overflow
+pub type Untraceable = stalled(gas_k: F64) | lost_loop(gas_k: F64) | unresolved | overflow
 
 pub Untraceable is Shown {
   fn text(self) -> LogLine {
     match self {
       :stalled(gas_k) => "the curve couldn't be followed beyond gas at {gas_k.round_to(1)} K"
+      :lost_loop(gas_k) => "a closed loop couldn't be followed beyond gas at {gas_k.round_to(1)} K"
       :unresolved => "the results were still changing on the finest mesh"
       :overflow => "the study's numbers are too extreme to compute with"
     }
@@ -32,7 +35,7 @@ pub Untraceable is Shown {
 }
 
 const coarsest_growth = 0.2
-const max_refinements = 6
+const finest_growth = coarsest_growth / 64.0
 
 // Two meshes agree if they differ by no more than these fractions. The finer one's own error is
 // about a third of their difference.
@@ -41,41 +44,116 @@ const yield_tolerance = 3e-3
 
 const range_divisions = 10
 
-// Halves the cells until that no longer changes the turning points or the states in the operating
-// range. The curve has exact states at `sample_temperatures`, and at `also_at_k`, which doesn't
-// affect the mesh, so that asking about one temperature can't change a verdict.
-pub fn trace_curve(study: Study, placement: Placement, also_at_k: F64? = none) -> Curve {
+// The connected curve, and the closed loops that a search at `sample_temperatures` finds. They have
+// exact states at those temperatures, and at `also_at_k`. Within the operating range, that affects
+// neither the meshes nor the search, so asking about one temperature can't change what's found.
+pub fn trace_curve(study: Study, placement: Placement, also_at_k: Positive? = none) -> Curve {
   proved require placement.spends(study.metal)
 
-  // The curve was followed all the way to its hot end, which is never inside the operating range.
+  // The curve was followed all the way to its hot end, which is never inside the operating range or
+  // short of the temperature that's asked about.
   claim if succeeds {
     any state in result.states {
-      state.gas_k > balances.hot_end_k(study) and state.gas_k > study.gas.high_temperature_k
+      state.loop_number is none
+        and state.gas_k
+          > balances.hot_end_k(study.reaching(also_at_k else study.gas.high_temperature_k))
+        and state.gas_k > study.gas.high_temperature_k
+        and state.gas_k > (also_at_k else 0.0)
     }
   }
 
-  samples = sample_temperatures(study.gas)
-  var marks = copy samples
-  if also_at_k is some(gas_k) { marks.push_unique(gas_k) }
+  Survey(study, placement, also_at_k else study.gas.high_temperature_k).trace()
+}
 
-  var growth = coarsest_growth, coarse = trace_on_mesh(study, placement, marks, growth)
-  for _ in 0..max_refinements {
-    growth /= 2.0
-    fine = trace_on_mesh(study, placement, marks, growth)
-    if fine.agrees_with(coarse, samples) { return fine }
+// What to trace. The study's range reaches to any temperature that's asked about. Two meshes have
+// to agree at the `samples`, loops are looked for at the `searched` temperatures, and the `marks`
+// are all those where exact states are needed.
+data Survey {
+  study: Study,
+  placement: Placement,
+  samples: List<F64>,
+  searched: List<F64>,
+  marks: List<F64>,
+}
+
+fn Survey.new(study: Study, placement: Placement, asked_k: Positive) -> Survey {
+  // Within the operating range, every command has the same study and searches in the same places.
+  claim if study.gas.operates_at(asked_k) {
+    identical(result.study, study)
+      and identical(result.samples, sample_temperatures(study.gas))
+      and identical(result.searched, sample_temperatures(study.gas))
+  }
+
+  stretched = study.reaching(asked_k)
+  samples = sample_temperatures(stretched.gas)
+  var searched = sample_temperatures(study.gas)
+  if not study.gas.operates_at(asked_k) { searched.push(asked_k) }
+
+  var marks = copy samples
+  for gas_k in searched + [asked_k] { marks.push_unique(gas_k) }
+  Survey { study: stretched, placement, samples, searched, marks }
+}
+
+// Halves the cells until that no longer changes the turning points or the states at the samples.
+fn Survey.trace(self) -> Curve {
+  var growth = coarsest_growth, coarse = @follow_curve(growth)
+  while growth > finest_growth {
+    fine = @follow_curve(growth / 2.0)
+    if fine.curve.agrees_with(coarse.curve, @samples) {
+      on_loops = @find_loops(coarse.marked, growth) catch Stalled(stall) {
+        fail Untraceable.lost_loop(stall.gas_k)
+      }
+
+      return Curve(fine.curve.states + on_loops)
+    }
+
     coarse = fine
+    growth /= 2.0
   }
 
   fail Untraceable.unresolved
 }
 
-fn trace_on_mesh(study: Study, placement: Placement, marks: [F64], growth: F64) -> Curve {
-  model = Model(study, placement, growth) catch _ { fail Untraceable.overflow }
-  trail = continuation.follow(model, balances.hot_end_k(study), marks) catch Stalled(stall) {
+fn Survey.model(self, growth: F64) -> Model {
+  Model(@study, @placement, growth) catch _ { fail Untraceable.overflow }
+}
+
+// The connected curve on one mesh, and its states at the marks in full.
+data Tracing { curve: Curve, marked: List<Profile> }
+
+fn Survey.follow_curve(self, growth: F64) -> Tracing {
+  model = @model(growth)
+  trail = continuation.follow(model, balances.hot_end_k(@study), @marks) catch Stalled(stall) {
     fail Untraceable.stalled(stall.gas_k)
   }
 
-  Curve(without_cold_ignitions(trail.states))
+  Tracing { curve: Curve(without_cold_ignitions(trail.states)), marked: trail.marked }
+}
+
+// The states of each loop, coolest first. The search is on the coarser of the two meshes that
+// agreed on the curve. Each loop is then refined by itself, so it never changes the curve's own
+// figures.
+fn Survey.find_loops(self, on_curve: [Profile], growth: F64) -> List<State> {
+  rounds =
+    loops.search(@model(growth), on_curve, @searched, @marks).map(lap => @refine_loop(lap, growth))
+  var found = List<State>()
+  for loop_number, round in rounds.sorted_by(round => states.gas_span(round).0) {
+    found.append(round.map(state => State { ..state, loop_number }))
+  }
+
+  found
+}
+
+fn Survey.refine_loop(self, take found: Lap, found_growth: F64) -> List<State> {
+  var growth = found_growth, coarse = found
+  while growth > finest_growth {
+    growth /= 2.0
+    fine = coarse.moved_to(@model(growth), @marks)
+    if Curve(fine.states).agrees_with(Curve(coarse.states), @samples) { return fine.states }
+    coarse = fine
+  }
+
+  fail Untraceable.unresolved
 }
 
 // An ignition in gas colder than `coldest_turn_k` becomes an ordinary state, and so does the

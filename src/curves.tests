@@ -228,6 +228,48 @@ test "every steady state is found once, whether or not it's connected to the res
   }
 }
 
+// The metal is in three tiers, and each of the inner two can burn without the one outside it.
+test "two loops at one temperature are each found once, and the cooler comes first" {
+  portions = [6816, 0, 0, 0, 161, 0, 0, 1]
+  var study = studies.parse(samples.loop_beside_ignition_json)
+  study.metal = samples.budget_of(portions)
+  study.pellet.conductivity_w_per_m_k = 0.0444
+  study.film = Film { mass_transfer_m_per_s: 0.0178, heat_transfer_w_per_m2_k: 790.0 }
+  study.reactions.main.rate_per_portion_per_s = 3e-4
+  study.reactions.main.activation_kj_per_mol = 145.0
+  study.gas.high_temperature_k = 500.0
+
+  curve = trace_curve(study, placement_of(portions))
+  [cooler, warmer] = curve.loops() else panic("expected two loops")
+  expect states.gas_span(cooler).0 < states.gas_span(warmer).0
+
+  found = curve.states_at(500.0)
+  expected = inward_shooting.Problem { study, portions, gas_k: 500.0 }.solutions()
+  expect found.size == expected.size
+  for at, state in found { expect is_within(state.peak_k, expected[at].peak_k, 3e-4) }
+}
+
+test "asking about a temperature in the range changes neither the curve nor its loops" (
+  drawn: CoreAndShell,
+  position: u8,
+) {
+  set_time_limit(120s)
+  var study = drawn.study()
+  study.gas.high_temperature_k += 300.0  // It's so wide that the search may pass over a loop.
+  gas_k = study.gas.low_temperature_k + 0.01 + 0.23 * F64(position)
+  placement = placement_of(drawn.portions())
+  asked = trace_curve(study, placement, also_at_k: gas_k)
+  expect asked.states.filter(state => state.gas_k != gas_k) == trace_curve(study, placement).states
+}
+
+// Its loop reaches from 591.6 K to 679.1 K, and this range is sampled at 580 K and then at 690 K.
+test "a loop that lies between two of the range's samples is missed by every command alike" {
+  var study = studies.parse(samples.closed_loop_json)
+  study.gas = Gas { ..study.gas, low_temperature_k: 580.0, high_temperature_k: 1680.0 }
+  asked_k: Positive? = each(none, some(640.0))
+  expect trace_curve(study, placement_of([100, 0, 1]), asked_k).loops().is_empty()
+}
+
 test "a hot state is found when both turning points are outside the operating range" {
   curve = trace_curve(textbook(:sphere, reaction(0.3, 20.0, 0.8)), placement_of([1]))
   [ignition, extinction] = curve.turning_points() else panic("expected two turning points")

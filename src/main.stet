@@ -122,14 +122,14 @@ fn list_states(study: Study, written_placement: Str, gas_k: Positive) -> Exit {
   // The curve is traced as far as this temperature, and has exact states there.
   claim if succeeds {
     placements.parse(written_placement, study.metal) returns placement
-      and trace_curve(study.reaching(gas_k), placement, also_at_k: gas_k) returns curve
+      and trace_curve(study, placement, also_at_k: gas_k) returns curve
       and io.printed() == "{reports.states_report(study, placement, curve, gas_k)}\n"
   }
 
   claim if fails { Console.print never called }
 
   placement = placements.parse(written_placement, study.metal)
-  curve = trace_curve(study.reaching(gas_k), placement, also_at_k: gas_k)
+  curve = trace_curve(study, placement, also_at_k: gas_k)
   Console.print(reports.states_report(study, placement, curve, gas_k))
   :success
 }

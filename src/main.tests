@@ -289,6 +289,28 @@ test "a loop is found when it lies in only part of the operating range" with sce
   })
 }
 
+test "the CSV goes once round a loop, after the curve" with scenarios {
+  with_tool(() => {
+    write_file("study.json", closed_loop_json)
+    lines = run_command("trace study.json 100,0,1 --csv").stdout
+    rows = csv.rows(lines, ',')
+    var courses = rows[1..].map(row => row[5])
+    courses.dedup()
+    expect courses.join(" ") == "forward loop"
+    for gas_k in 620..=660 by 4 { expect rows.count(row => row[0] == "{gas_k}") == 3 }
+  })
+}
+
+// This pellet's loop has all but shrunk away. One mesh has it, and the next doesn't.
+test "a placement whose loop can't be followed is never called safe" with scenarios {
+  with_tool(() => {
+    write_file("study.json", closed_loop_json.replace("0.45", "0.5221"))
+    stderr = "pellet: a closed loop couldn't be followed beyond gas at 660 K\n"
+    expect run_command("trace study.json 100,0,1") == CommandResult { exit_code: 3, stderr }
+    expect run_command("choose study.json 100,0,1").stdout.contains(" untraced\n")
+  })
+}
+
 test "a loop is found beside a curve that has several states of its own" with scenarios {
   with_tool(() => {
     report = rejection(samples.loop_beside_ignition_json, "100,0,1")
