@@ -42,6 +42,13 @@ data Waypoint { profile: Profile, course: Course }
 pub data Trail { states: List<State> = [], marked: List<Profile> = [] }
 
 fn Trail.extend(edit self, model: Model, take passed: List<Waypoint>, marks: [F64]) {
+  // No state that was passed is dropped.
+  claim every waypoint in old passed {
+    any state in @states {
+      identical(state.gas_k, waypoint.profile.gas_k) and state.loop_number is none
+    }
+  }
+
   @states.append(passed.map(waypoint => model.summarize(waypoint.profile, waypoint.course)))
   for waypoint in take passed {
     if marks.has(waypoint.profile.gas_k) { @marked.push(waypoint.profile) }
@@ -54,13 +61,15 @@ fn Trail.extend(edit self, model: Model, take passed: List<Waypoint>, marks: [F6
 pub fn follow(model: Model, end_k: F64, marks: [F64]) -> Trail {
   // A curve that stalls on the way is never passed off as a whole one.
   claim if succeeds {
-    any state in result.states { state.gas_k > end_k }
+    any state in result.states { state.gas_k > end_k and state.loop_number is none }
   }
 
   var here = Stop { distance: F64.infinity(), point: first_point(model) }, trail = Trail {}
   trail.extend(model, [here.point.waypoint()], marks)
   for _ in 0..max_steps {
-    invariant any state in trail.states { identical(state.gas_k, here.point.profile.gas_k) }
+    invariant any state in trail.states {
+      identical(state.gas_k, here.point.profile.gas_k) and state.loop_number is none
+    }
 
     if here.point.profile.gas_k > end_k { return trail }
 

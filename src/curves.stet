@@ -44,6 +44,11 @@ const yield_tolerance = 3e-3
 
 const range_divisions = 10
 
+// The connected curve gets to gas that's hotter than this.
+spec fn passes(found: [State], gas_k: F64) -> Bool {
+  any state in found { state.gas_k > gas_k and state.loop_number is none }
+}
+
 // The connected curve, and the closed loops that a search at `sample_temperatures` finds. They have
 // exact states at those temperatures, and at `also_at_k`. Within the operating range, that affects
 // neither the meshes nor the search, so asking about one temperature can't change what's found.
@@ -53,13 +58,10 @@ pub fn trace_curve(study: Study, placement: Placement, also_at_k: Positive? = no
   // The curve was followed all the way to its hot end, which is never inside the operating range or
   // short of the temperature that's asked about.
   claim if succeeds {
-    any state in result.states {
-      state.loop_number is none
-        and state.gas_k
-          > balances.hot_end_k(study.reaching(also_at_k else study.gas.high_temperature_k))
-        and state.gas_k > study.gas.high_temperature_k
-        and state.gas_k > (also_at_k else 0.0)
-    }
+    asked_k = also_at_k else study.gas.high_temperature_k
+    passes(result.states, balances.hot_end_k(study.reaching(asked_k)))
+      and passes(result.states, study.gas.high_temperature_k)
+      and passes(result.states, asked_k)
   }
 
   Survey(study, placement, also_at_k else study.gas.high_temperature_k).trace()
@@ -96,6 +98,8 @@ fn Survey.new(study: Study, placement: Placement, asked_k: Positive) -> Survey {
 
 // Halves the cells until that no longer changes the turning points or the states at the samples.
 fn Survey.trace(self) -> Curve {
+  claim if succeeds { passes(result.states, balances.hot_end_k(@study)) }
+
   var growth = coarsest_growth, coarse = @follow_curve(growth)
   while growth > finest_growth {
     fine = @follow_curve(growth / 2.0)
@@ -122,6 +126,8 @@ fn Survey.model(self, growth: F64) -> Model {
 data Tracing { curve: Curve, marked: List<Profile> }
 
 fn Survey.follow_curve(self, growth: F64) -> Tracing {
+  claim if succeeds { passes(result.curve.states, balances.hot_end_k(@study)) }
+
   model = @model(growth)
   trail = continuation.follow(model, balances.hot_end_k(@study), @marks) catch Stalled(stall) {
     fail Untraceable.stalled(stall.gas_k)
