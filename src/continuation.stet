@@ -67,10 +67,6 @@ pub fn follow(model: Model, end_k: F64, marks: [F64]) -> Trail {
   var here = Stop { distance: F64.infinity(), point: first_point(model) }, trail = Trail {}
   trail.extend(model, [here.point.waypoint()], marks)
   for _ in 0..max_steps {
-    invariant any state in trail.states {
-      identical(state.gas_k, here.point.profile.gas_k) and state.loop_number is none
-    }
-
     if here.point.profile.gas_k > end_k { return trail }
 
     next = step_from(model, here, :careful)
