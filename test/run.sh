@@ -60,6 +60,14 @@ expect_exit 0 "$PROGRAM" trace study.json "$chosen"
 expect_exit 1 "$PROGRAM" trace study.json "$rejected"
 expect_text out overheats
 
+# The most layers whose bands are listed, and one more.
+sed 's/"portions": 12, "layers": 24/"portions": 1, "layers": 200/' study.json > finest.json
+expect_exit 0 "$PROGRAM" choose finest.json
+expect_text out 'Compared 200 placements'
+sed 's/"layers": 200/"layers": 201/' finest.json > too_fine.json
+expect_exit 2 "$PROGRAM" choose too_fine.json
+expect_text err 'more than 200 layers'
+
 expect_exit 2 "$PROGRAM" choose missing
 expect_text err 'no such file or folder'
 
