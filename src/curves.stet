@@ -130,6 +130,7 @@ fn Survey.follow_curve(self, growth: F64) -> Tracing {
 
   model = @model(growth)
   trail = continuation.follow(model, balances.hot_end_k(@study), @marks) catch Stalled(stall) {
+    if stall.gas_k.is_nan() { fail Untraceable.overflow }
     fail Untraceable.stalled(stall.gas_k)
   }
 

@@ -424,6 +424,13 @@ test "numbers that overflow are reported, and don't panic" {
   expect trace_curve(study, placement_of([6, 6, 0, 0, 0, 0])) fails Untraceable.overflow
 }
 
+test "a cold end that overflows is reported as that, and not as a stall at NaN K" {
+  film = Film { mass_transfer_m_per_s: 5e-324, heat_transfer_w_per_m2_k: 100.0 }
+  expect trace_curve(Study { ..oxidation(), film }, placement_of([
+    6, 6, 0, 0, 0, 0,
+  ])) fails Untraceable.overflow
+}
+
 test "a curve can't hold a temperature or a yield that isn't finite" {
   broken = each(F64.nan(), F64.infinity())
   point = each((broken, 600.0, 1.0), (500.0, broken, 1.0), (500.0, 600.0, broken))
