@@ -55,7 +55,7 @@ No slow change of the gas leads to a closed loop, though a hot start may. So at 
 - **The search doesn't find every loop,** and "safe" says nothing about one that it misses. It misses a loop that lies wholly between two of the eleven temperatures, so a narrower range is searched more closely. It also misses one that heating the deepest metal doesn't lead to, as when that lights a heavier layer first, or where the heating can't be followed in 1,000 steps. Of 3,200 studies drawn to provoke loops, with one reaction, it found some in about 600. In 5, a separate solver found states at those temperatures that the search had missed.
 - The search makes a run about one and a half times as long, and about three times with a loop to follow. A loop that needs much finer meshes than its curve takes longer: in those studies, about one in a hundred took over ten times as long, and the worst took 6 seconds.
 - A state is marked `unstable` where the curve or a loop runs backward. Other states aren't tested for stability or oscillation.
-- Most curves take under a second. Of 2,500 drawn studies with ordinary rates and heats, all were traced, and 5 took over 5 seconds. Of 2,000 that included very steep rates and rises of thousands of kelvin, 3 couldn't be traced, and 24 were stopped after 20 seconds.
+- Most curves take under a second, apart from the search. Of 2,500 drawn studies with ordinary rates and heats, all were traced, and 5 took over 5 seconds. Of 2,000 that included very steep rates and rises of thousands of kelvin, 3 couldn't be traced, and 24 were stopped after 20 seconds.
 
 ## What's proved, and what's tested
 
@@ -66,11 +66,11 @@ Proved, for every input:
 - **The states.** `states` prints a row for each state found at your temperature, in order of peak temperature, and no other rows. `trace` does so for each temperature that it samples. Which temperatures those are, what's written in a row, the table of turning points, the loops' lines and the CSV's lines are only tested.
 - **The verdict.** A placement is rejected exactly when a state found in the operating range, on the curve or on a loop, is above the limit. Its hottest state is one of those in the range, and none of them is hotter. The first line of `trace`'s report gives that verdict.
 - **The choice.** `choose` prints a row for each placement that it compares, which says "safe" only if that placement's own curve was traced and wasn't rejected. The placement that it names is a safe one, and no safe one has a greater low yield. If any is safe, one is named. Working out the yields, breaking ties and the rest of a row are only tested.
-- **A curve that can't be followed.** Only a curve that got as far as its hot end, which is at or above the top of the operating range, is judged or listed. Otherwise `trace` and `states` print no report, and `choose` leaves that placement out of the choice.
+- **A curve that can't be followed.** Only a connected curve that got as far as its hot end, which is at or above the top of the operating range, is judged or listed. Otherwise `trace` and `states` print no report, and `choose` leaves that placement out of the choice.
 
 Only tested:
 - The states' temperatures and yields, and the turning points. These are compared with Thiele's and Wheeler's formulas, Frank-Kamenetskii's ignition limits, a stirred tank's closed form, and two separate solvers. One has a single reaction and no film, and also checks three reactions that act as one (src/shooting.tests). The other has a film and all three reactions, and checks the example's hot states and a mean yield across its ignition (src/relaxation.tests). Neither covers reactions with different activation energies in a pellet that has several states even with its surface temperature fixed.
-- That loops are found, followed once round, and leave a placement untraced if they can't be. On generated pellets with one reaction, a heavy shell and a light core, the states are compared with all those of a third solver, which follows no curve (src/inward_shooting.tests). No separate solver checks loops with several reactions.
+- That loops are found, followed once round and counted among the states, and that they leave a placement untraced if they can't be. On generated pellets with one reaction, a heavy shell and a light core, the states are compared with all those of a third solver, which follows no curve (src/inward_shooting.tests). No separate solver checks loops with several reactions.
 - That asking `states` about a temperature in the range changes neither the curve nor its loops, on generated studies.
 - That no state between the computed ones is hotter than the reported peak, on generated studies and on pellets whose peak has a maximum between two steps.
 - That the curve doesn't turn beyond either of its ends, on generated studies that are followed further both ways.
