@@ -1,7 +1,7 @@
 # Notes
 
 ## Open questions
-None.
+- **Which gives way when a loop is slow to follow, the time or the margins?** A run may take about three times as long as it did without the search, but a loop has to meet the usual margins, and a few need far finer meshes than their curve. Here the margins win. The alternative is to give up at three times, and call that placement untraced.
 
 ## Rules that must always hold
 1. Every placement uses exactly my number of metal portions.

@@ -53,7 +53,7 @@ The balances of matter and heat are solved on finite volumes (src/mesh.stet, src
 No slow change of the gas leads to a closed loop, though a hot start may. So at each of those eleven temperatures, and at one outside the range that `states` is asked for, the search holds the gas still and turns up a heater in the deepest metal, until the heater alone would warm the center as much as the reactions ever could (src/loops.stet). Each new state that it passes with the heater just off is on a loop, which is followed all the way round and refined to the same margins.
 
 - **The search doesn't find every loop,** and "safe" says nothing about one that it misses. It misses a loop that lies wholly between two of the eleven temperatures, so a narrower range is searched more closely. It also misses one that heating the deepest metal doesn't lead to, as when that lights a heavier layer first, or where the heating can't be followed in 1,000 steps. Of 3,200 studies drawn to provoke loops, with one reaction, it found some in about 600. In 5, a separate solver found states at those temperatures that the search had missed.
-- The search makes a run about one and a half times as long, and about three times with a loop to follow. A loop that needs much finer meshes than its curve takes longer: in those studies, about one in a hundred took over ten times as long, and the worst took 6 seconds.
+- The search makes a run about one and a half times as long, and about three times with a loop to follow. A loop that needs much finer meshes than its curve takes longer: in those studies, about one in a hundred took over ten times as long, and the worst took fifty times, or 6 seconds.
 - A state is marked `unstable` where the curve or a loop runs backward. Other states aren't tested for stability or oscillation.
 - Most curves take under a second, apart from the search. Of 2,500 drawn studies with ordinary rates and heats, all were traced, and 5 took over 5 seconds. Of 2,000 that included very steep rates and rises of thousands of kelvin, 3 couldn't be traced, and 24 were stopped after 20 seconds.
 
