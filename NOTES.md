@@ -1,19 +1,21 @@
 # Notes
 
 ## Open questions
-- **Which gives way when a loop is slow to follow, the time or the margins?** A run may take about three times as long as it did without the search, but a loop has to meet the usual margins, and a few need far finer meshes than their curve. Here the margins win. The alternative is to give up at three times, and call that placement untraced.
+None.
 
 ## Rules that must always hold
 1. Every placement uses exactly my number of metal portions.
 2. I see every state that was found at a condition, from the coolest peak to the hottest.
-3. A placement is rejected if any state found in my operating range overheats the pellet, on a closed loop or on the curve, and a rejected placement is never chosen.
-4. No safe placement that was compared yields more than the chosen one.
+3. A placement is rejected if any state found in a case's operating range is above that case's limit, on a closed loop or on the curve. One that overheats or can't be traced in any case is never called safe overall, or chosen.
+4. No safe placement that was compared yields more than the chosen one, in the normal case.
 5. A hot state isn't missed because the curve only reaches it by way of temperatures outside my range.
 6. Every state that I'm shown balances reaction with diffusion and conduction. If the curve, or a loop that was found, can't be followed, I'm told, and that placement isn't called safe.
 7. Within my operating range, `choose`, `trace` and `states` find the same loops.
 8. Searching for loops doesn't change the report on a placement that has none.
+9. A case's figures are those of a study with its values written in, whatever other upsets there are.
 
 ## Other rules
+- A loop is refined until it meets the usual margins, however long that takes.
 - A peak exactly at the limit doesn't overheat. Verdicts use unrounded temperatures.
 - States whose peaks differ only by rounding, as when several use up all the reactant, may be listed in any order.
 - Unstable states count, both for rejection and for the low and high yields.
@@ -27,3 +29,8 @@
 - A loop that's on the very edge of vanishing, or of joining the curve, may be on one mesh and not the next. That placement is untraced.
 - A placement is untraced if any temperature or rate on its curve is too large to represent, even outside the operating range.
 - `states` accepts a temperature outside the operating range, and says that it's outside.
+- An `activity_factor` that makes a rate constant too large or too small to represent is refused, as that rate would be if it were written in.
+- A wrong upset refuses the whole study, even with `--case` for another one.
+- A placement that overheats in one case and can't be traced in another is untraced.
+- With `--case`, a `trace` or `states` that can't be traced prints no `Case:` line, and its reason doesn't name the case.
+- A margin that's just below 0 prints as -0.0.
