@@ -1,7 +1,7 @@
 // The command line. Only this module reads files or prints.
 import cli
 import io
-import json
+import ./cases { Cases }
 import ./choice
 import ./curves { Untraceable, trace_curve }
 import ./placements { Placement }
@@ -36,15 +36,15 @@ table Exit | code: u8 {
   untraced | 3
 }
 
-data InvalidStudy { file: Text, cause: json.Error }
+data InvalidStudy { file: Text, cause: LogLine }
 
 InvalidStudy is Shown {
   fn text(self) -> LogLine { "{@file}: {@cause}" }
 }
 
-fn read_study(file: cli.File) -> Study {
+fn read_cases(file: cli.File) -> Cases {
   source = io.read(file.path())
-  studies.parse(source) catch cause { fail InvalidStudy { file: file.text(), cause } }
+  cases.parse(source) catch e { fail InvalidStudy { file: file.text(), cause: "{e}" } }
 }
 
 spec fn is_as_asked(compared: [Placement], written: [Text], metal: Metal) -> Bool {
@@ -136,9 +136,11 @@ fn list_states(study: Study, written_placement: Str, gas_k: Positive) -> Exit {
 
 fn run(command: Command) -> Exit {
   match command {
-    :choose(file, written) => choose_placement(read_study(file), written)
-    :trace(file, placement, options) => trace_placement(read_study(file), placement, options)
-    :states(file, placement, options) => list_states(read_study(file), placement, options.at)
+    :choose(file, written) => choose_placement(read_cases(file).first(), written)
+    :trace(file, placement, options) =>
+      trace_placement(read_cases(file).first(), placement, options)
+    :states(file, placement, options) =>
+      list_states(read_cases(file).first(), placement, options.at)
   }
 }
 

@@ -2,7 +2,7 @@
 import csv
 import json
 import server/scenarios { CommandResult, run_command, write_file }
-import ./samples { closed_loop_json, is_within, oxidation_json, reaction, textbook }
+import ./samples { closed_loop_json, is_within, oxidation_json, reaction, textbook, with_upsets }
 
 fn with_tool(scene: fn()) {
   scenarios.run(main, autostart: false, files: [("study.json", oxidation_json)], scene)
@@ -322,5 +322,19 @@ test "a loop is found beside a curve that has several states of its own" with sc
       (781.4, "overheats, loop"),
       (867.4, "unstable, overheats, loop"),
     ])
+  })
+}
+
+const rich_feed = `{"name": "rich-feed", "reactant_mol_per_m3": 11}`
+
+fn add_upsets(upsets: [Str]) {
+  write_file("study.json", with_upsets(oxidation_json, upsets))
+}
+
+test "a study with a wrong upset is refused, and the upset is named" with scenarios {
+  with_tool(() => {
+    add_upsets([rich_feed, `{"name": "hot-inlet", "low_temperature_k": 530}`])
+    expect run_command("choose study.json")
+      == refusal(`"study.json": upset hot-inlet: low_temperature_k is above high_temperature_k`)
   })
 }

@@ -16,6 +16,11 @@ pub fn oxidation() -> Study {
   studies.parse(oxidation_json) catch _ { panic("the example is valid") }
 }
 
+// A study's text, with these JSON objects as its upsets.
+pub fn with_upsets(study_json: Str, upsets: [Str]) -> Text {
+  study_json.replace(`"metal"`, "\"upsets\": [{upsets.join(", ")}], \"metal\"")
+}
+
 pub fn budget_of(portions: [Int]) -> Metal {
   Metal { portions: portions.sum(), layers: portions.size }
 }

@@ -57,7 +57,26 @@ pub data Metal { portions: Count, layers: Count, max_per_layer: Count? = none }
 
 pub fn Metal.layer_capacity(self) -> Count { @max_per_layer else @portions }
 
-pub data Study { pellet: Pellet, film: Film? = none, gas: Gas, reactions: Reactions, metal: Metal }
+// Other conditions that a placement has to survive. What it leaves out is the study's own.
+pub data Upset {
+  name: Text,
+  reactant_mol_per_m3: Positive? = none,
+  low_temperature_k: Positive? = none,
+  high_temperature_k: Positive? = none,
+  mass_transfer_m_per_s: Positive? = none,
+  heat_transfer_w_per_m2_k: Positive? = none,
+  max_temperature_k: Positive? = none,
+  activity_factor: Positive? = none,  // This multiplies every reaction's rate constant.
+}
+
+pub data Study {
+  pellet: Pellet,
+  film: Film? = none,
+  gas: Gas,
+  reactions: Reactions,
+  metal: Metal,
+  upsets: List<Upset> = [],
+}
 
 pub Study is Json
 

@@ -1,0 +1,120 @@
+// The conditions that a placement is judged in. Each case is a whole study with no upsets, so
+// nothing that traces or judges one can be affected by another.
+import json
+import ./studies { Film, Gas, Pellet, Positive, Reaction, Reactions, Study, Upset }
+
+const normal_name = "normal"
+
+pub data Case { name: Text, study: Study }
+
+// The study's own conditions, and then its upsets in the order written.
+pub type Cases { pub readonly all: List<Case> }
+  claim @all.size >= 1
+
+  // So a placement that fits one case fits them all.
+  claim every case in @all { case.study.metal == @all[0].study.metal }
+
+pub fn Cases.first(self) -> read Study { @all[0].study }
+
+pub table Fault  | message: LogLine {
+  reserved_name  | "that's the name of the study's own conditions"
+  repeated_name  | "an earlier upset has that name"
+  malformed_name | "a name has to be one or more of a-z, 0-9 and hyphens"
+  backward_range | "low_temperature_k is above high_temperature_k"
+  half_a_film    | "the study has no film, so it needs both film coefficients or neither"
+  extreme_rate   | "activity_factor makes a rate constant too large or small to represent"
+}
+
+pub data InvalidUpset { name: Text, reason: LogLine }
+
+pub InvalidUpset is Shown {
+  fn text(self) -> LogLine { "upset {@name}: {@reason}" }
+}
+
+pub fn parse(source: [u8]) -> Cases {
+  study = studies.parse(source) catch e {
+    name = upset_named_at(e.path, source) else fail e
+    fail InvalidUpset { name, reason: "{e}" }
+  }
+
+  Cases(study)
+}
+
+// The name of the upset that a path such as upsets[2].activity_factor leads into.
+fn upset_named_at(path: Str, source: [u8]) -> Text? {
+  at = try (try path.strip_prefix("upsets[")).cut(']').0.to_int()
+  document = json.parse(source) catch _ { return none }
+  document.at("upsets").item(at).at("name").as_text()
+}
+
+pub fn Cases.new(study: Study) -> Cases {
+  normal = Study { ..study, upsets: [] }
+  var all: List<Case> = [Case { name: normal_name, study: normal }], names = Set<Text>()
+  for upset in study.upsets {
+    written = {
+      check_name(upset.name, names)
+      write_in(upset, normal)
+    } catch fault {
+      fail InvalidUpset { name: upset.name, reason: fault.message }
+    }
+
+    names.add(upset.name)
+    all.push(Case { name: upset.name, study: written })
+  }
+
+  Cases { all }
+}
+
+fn check_name(name: Str, earlier: Set<Text>) {
+  if name == normal_name { fail Fault.reserved_name }
+  if earlier.has(name) { fail Fault.repeated_name }
+  if name.is_empty() or not name.bytes.all(byte => byte is 'a'..='z' | '0'..='9' | '-') {
+    fail Fault.malformed_name
+  }
+}
+
+fn write_in(upset: Upset, own: Study) -> Study {
+  max_temperature_k = upset.max_temperature_k else own.pellet.max_temperature_k
+  Study {
+    pellet: Pellet { ..own.pellet, max_temperature_k },
+    film: film_in(upset, own.film),
+    gas: gas_in(upset, own.gas),
+    reactions: reactions_in(upset, own.reactions),
+    metal: own.metal,
+  }
+}
+
+fn film_in(upset: Upset, own: Film?) -> Film? {
+  mass = upset.mass_transfer_m_per_s else own?.mass_transfer_m_per_s
+  heat = upset.heat_transfer_w_per_m2_k else own?.heat_transfer_w_per_m2_k
+  if mass is none and heat is none { return none }
+
+  Film {
+    mass_transfer_m_per_s: mass else fail Fault.half_a_film,
+    heat_transfer_w_per_m2_k: heat else fail Fault.half_a_film,
+  }
+}
+
+fn gas_in(upset: Upset, own: Gas) -> Gas {
+  reactant_mol_per_m3 = upset.reactant_mol_per_m3 else own.reactant_mol_per_m3
+  low_temperature_k = upset.low_temperature_k else own.low_temperature_k
+  high_temperature_k = upset.high_temperature_k else own.high_temperature_k
+  if low_temperature_k > high_temperature_k { fail Fault.backward_range }
+
+  Gas { reactant_mol_per_m3, low_temperature_k, high_temperature_k }
+}
+
+fn reactions_in(upset: Upset, own: Reactions) -> Reactions {
+  factor = upset.activity_factor else return own
+  Reactions {
+    ..own,
+    main: scaled(own.main, factor),
+    side: own.side.map(side => scaled(side, factor)),
+    decay: own.decay.map(decay => scaled(decay, factor)),
+  }
+}
+
+fn scaled(reaction: Reaction, factor: Positive) -> Reaction {
+  rate = Positive.of(reaction.rate_per_portion_per_s * factor) else fail Fault.extreme_rate
+  Reaction { ..reaction, rate_per_portion_per_s: rate }
+}
