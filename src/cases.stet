@@ -1,20 +1,43 @@
 // The conditions that a placement is judged in. Each case is a whole study with no upsets, so
 // nothing that traces or judges one can be affected by another.
 import json
+import system
 import ./studies { Film, Gas, Pellet, Positive, Reaction, Reactions, Study, Upset }
 
 const normal_name = "normal"
 
 pub data Case { name: Text, study: Study }
 
-// The study's own conditions, and then its upsets in the order written.
-pub type Cases { pub readonly all: List<Case> }
+// The study's own conditions and then its upsets in the order written, or else just the one case
+// that was picked by name.
+pub type Cases { pub readonly all: List<Case>, pub readonly is_picked: Bool = false }
   claim @all.size >= 1
 
   // So a placement that fits one case fits them all.
   claim every case in @all { case.study.metal == @all[0].study.metal }
 
 pub fn Cases.first(self) -> read Study { @all[0].study }
+
+pub data UnknownCase { name: Text, known: List<Text> }
+
+pub UnknownCase is Shown {
+  fn text(self) -> LogLine {
+    "there's no case named {@name}. The cases are: {system.unquoted_line(@known.join(", "))}"
+  }
+}
+
+pub fn Cases.pick(self, name: Str) -> Cases {
+  claim succeeds == any case in @all { case.name == name }
+  claim if succeeds {
+    result.all.size == 1
+      and result.all[0].name == name
+      and any case in @all { identical(case, result.all[0]) }
+  }
+
+  picked = @all.first_where(case => case.name == name)
+    else fail UnknownCase { name, known: @all.map(case => case.name) }
+  Cases { all: [picked], is_picked: true }
+}
 
 pub table Fault  | message: LogLine {
   reserved_name  | "that's the name of the study's own conditions"

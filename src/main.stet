@@ -12,22 +12,30 @@ import ./verdicts
 // Traces the steady states of a catalyst pellet, and chooses how deep to place its metal. STUDY is
 // a JSON file. PLACEMENT is each layer's portions of metal from the surface inward, as in 0,6,6,0.
 type Command =
-  | choose(study: cli.File, placement: List<Text>)  // compare these placements, or else every band
+  // compare these placements, or else every band
+  | choose(study: cli.File, placement: List<Text>, ChooseOptions)
   // follow one placement's curve, and judge it
   | trace(study: cli.File, placement: Text, TraceOptions)
   | states(study: cli.File, placement: Text, StatesOptions)  // list every state at one temperature
 
+data ChooseOptions {
+  case: cli.AnyText?,  // look at this case alone, which is normal or an upset
+}
+
 data TraceOptions {
-  csv: Bool,  // print the whole curve as CSV, for plotting
+  csv: Bool,           // print the whole curve as CSV, for plotting
+  case: cli.AnyText?,  // look at this case alone, which is normal or an upset
 }
 
 data StatesOptions {
-  at: Positive,  // the gas temperature
+  at: Positive,        // the gas temperature
+  case: cli.AnyText?,  // look at this case alone, which is normal or an upset
 }
 
 Command is cli.Cli
-TraceOptions is cli.Cli
-StatesOptions is cli.Cli { at as "--at KELVIN" }
+ChooseOptions is cli.Cli { case as "--case NAME" }
+TraceOptions is cli.Cli { case as "--case NAME" }
+StatesOptions is cli.Cli { at as "--at KELVIN", case as "--case NAME" }
 
 table Exit | code: u8 {
   success  | 0
@@ -42,9 +50,10 @@ InvalidStudy is Shown {
   fn text(self) -> LogLine { "{@file}: {@cause}" }
 }
 
-fn read_cases(file: cli.File) -> Cases {
+fn read_cases(file: cli.File, picked: cli.AnyText?) -> Cases {
   source = io.read(file.path())
-  cases.parse(source) catch e { fail InvalidStudy { file: file.text(), cause: "{e}" } }
+  all = cases.parse(source) catch e { fail InvalidStudy { file: file.text(), cause: "{e}" } }
+  if picked is some(name) { all.pick(name.text()) } else { all }
 }
 
 spec fn is_as_asked(compared: [Placement], written: [Text], metal: Metal) -> Bool {
@@ -57,14 +66,14 @@ spec fn is_as_asked(compared: [Placement], written: [Text], metal: Metal) -> Boo
   }
 }
 
-fn choose_placement(study: Study, written_placements: [Text]) -> Exit {
+fn choose_placement(cases: Cases, written_placements: [Text]) -> Exit {
   // It compares just what was asked for, and prints the choice among all of those.
   claim if succeeds {
     any choice.assess_all(assessed, compared) returned candidates {
-      identical(assessed, study)
-        and is_as_asked(compared, written_placements, study.metal)
+      identical(assessed, cases.first())
+        and is_as_asked(compared, written_placements, cases.first().metal)
         and io.printed()
-          == "{reports.choice_report(study, candidates, choice.choose(candidates))}\n"
+          == "{reports.heading(cases)}{reports.choice_report(cases.first(), candidates, choice.choose(candidates))}\n"
         and result
           == if candidates.any(candidate => candidate.outcome is :untraced(_)) {
             Exit.untraced
@@ -77,70 +86,75 @@ fn choose_placement(study: Study, written_placements: [Text]) -> Exit {
   }
 
   compared = if written_placements.is_empty() {
-    placements.bands(study.metal)
+    placements.bands(cases.first().metal)
   } else {
-    written_placements.map(written => placements.parse(written, study.metal))
+    written_placements.map(written => placements.parse(written, cases.first().metal))
   }
 
-  candidates = choice.assess_all(study, compared)
+  candidates = choice.assess_all(cases.first(), compared)
   chosen = choice.choose(candidates)
-  Console.print(reports.choice_report(study, candidates, chosen))
+  Console.print(reports.heading(cases) + reports.choice_report(cases.first(), candidates, chosen))
   if candidates.any(candidate => candidate.outcome is :untraced(_)) { return :untraced }
   if chosen is none { :rejected } else { :success }
 }
 
-fn trace_placement(study: Study, written_placement: Str, options: TraceOptions) -> Exit {
+fn trace_placement(cases: Cases, written_placement: Str, options: TraceOptions) -> Exit {
   // It prints this placement's own curve and verdict, and the exit code is that verdict.
   claim if succeeds {
-    placements.parse(written_placement, study.metal) returns placement
-      and trace_curve(study, placement) returns curve
-      and verdicts.judge(curve, study) returns verdict
+    placements.parse(written_placement, cases.first().metal) returns placement
+      and trace_curve(cases.first(), placement) returns curve
+      and verdicts.judge(curve, cases.first()) returns verdict
       and result == (if verdict.is_rejected { Exit.rejected } else { Exit.success })
       and io.printed()
         == if options.csv {
           "{reports.curve_csv(curve)}\n"
         } else {
-          "{reports.trace_report(study, placement, curve, verdict)}\n"
+          "{reports.heading(cases)}{reports.trace_report(cases.first(), placement, curve, verdict)}\n"
         }
   }
 
   claim if fails { Console.print never called }
 
-  placement = placements.parse(written_placement, study.metal)
-  curve = trace_curve(study, placement)
-  verdict = verdicts.judge(curve, study)
+  placement = placements.parse(written_placement, cases.first().metal)
+  curve = trace_curve(cases.first(), placement)
+  verdict = verdicts.judge(curve, cases.first())
   if options.csv {
     Console.print(reports.curve_csv(curve))
   } else {
-    Console.print(reports.trace_report(study, placement, curve, verdict))
+    Console.print(
+      reports.heading(cases) + reports.trace_report(cases.first(), placement, curve, verdict)
+    )
   }
 
   if verdict.is_rejected { :rejected } else { :success }
 }
 
-fn list_states(study: Study, written_placement: Str, gas_k: Positive) -> Exit {
+fn list_states(cases: Cases, written_placement: Str, gas_k: Positive) -> Exit {
   // The curve is traced as far as this temperature, and has exact states there.
   claim if succeeds {
-    placements.parse(written_placement, study.metal) returns placement
-      and trace_curve(study, placement, also_at_k: gas_k) returns curve
-      and io.printed() == "{reports.states_report(study, placement, curve, gas_k)}\n"
+    placements.parse(written_placement, cases.first().metal) returns placement
+      and trace_curve(cases.first(), placement, also_at_k: gas_k) returns curve
+      and io.printed()
+        == "{reports.heading(cases)}{reports.states_report(cases.first(), placement, curve, gas_k)}\n"
   }
 
   claim if fails { Console.print never called }
 
-  placement = placements.parse(written_placement, study.metal)
-  curve = trace_curve(study, placement, also_at_k: gas_k)
-  Console.print(reports.states_report(study, placement, curve, gas_k))
+  placement = placements.parse(written_placement, cases.first().metal)
+  curve = trace_curve(cases.first(), placement, also_at_k: gas_k)
+  Console.print(
+    reports.heading(cases) + reports.states_report(cases.first(), placement, curve, gas_k)
+  )
   :success
 }
 
 fn run(command: Command) -> Exit {
   match command {
-    :choose(file, written) => choose_placement(read_cases(file).first(), written)
+    :choose(file, written, options) => choose_placement(read_cases(file, options.case), written)
     :trace(file, placement, options) =>
-      trace_placement(read_cases(file).first(), placement, options)
+      trace_placement(read_cases(file, options.case), placement, options)
     :states(file, placement, options) =>
-      list_states(read_cases(file).first(), placement, options.at)
+      list_states(read_cases(file, options.case), placement, options.at)
   }
 }
 

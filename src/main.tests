@@ -327,6 +327,11 @@ test "a loop is found beside a curve that has several states of its own" with sc
 
 const rich_feed = `{"name": "rich-feed", "reactant_mol_per_m3": 11}`
 
+const low_flow =
+  `{"name": "low-flow", "mass_transfer_m_per_s": 0.035, "heat_transfer_w_per_m2_k": 60}`
+
+const typo = `{"name": "typo", "reactant_mol_per_m3": 1e308}`
+
 fn add_upsets(upsets: [Str]) {
   write_file("study.json", with_upsets(oxidation_json, upsets))
 }
@@ -336,5 +341,65 @@ test "a study with a wrong upset is refused, and the upset is named" with scenar
     add_upsets([rich_feed, `{"name": "hot-inlet", "low_temperature_k": 530}`])
     expect run_command("choose study.json")
       == refusal(`"study.json": upset hot-inlet: low_temperature_k is above high_temperature_k`)
+  })
+}
+
+test "--case compares placements in one case alone" with scenarios {
+  with_tool(() => {
+    add_upsets([rich_feed, low_flow])
+    stdout = """
+      Case: rich-feed
+      Compared 3 placements of 12 portions in gas from 470 K to 520 K.
+      The pellet overheats above 700 K.
+
+      placement    depth mm     verdict   low yield  high yield  peak K  ignition K  extinction K
+      0,6,6,0,0,0  0.177-0.619  rejected      28.74       42.19   709.2       501.6         489.7
+      0,4,4,4,0,0  0.177-0.920  safe          24.72       26.72   693.4       502.4         499.8
+      0,0,6,6,0,0  0.379-0.920  safe          9.844       9.844   596.6           -             -
+
+      Yield is the product that leaves, in mol per m³ of pellet per second.
+      Low and high yield take the least and the most productive state at each gas temperature,
+      averaged over the operating range.
+
+      Chosen: 0,4,4,4,0,0, with its metal 0.177-0.920 mm below the surface.
+      It has the greatest low yield of the safe placements.
+
+      """
+    expect run_command("choose study.json 0,6,6,0,0,0 0,4,4,4,0,0 0,0,6,6,0,0 --case rich-feed")
+      == CommandResult { stdout }
+  })
+}
+
+// A report gets a heading, but the CSV and a run that prints nothing don't.
+fn under_name(name: Str, result: CommandResult) -> CommandResult {
+  if result.stdout == "" or result.stdout.starts_with("gas_k,") { return result }
+  CommandResult { ..result, stdout: "Case: {name}\n{result.stdout}" }
+}
+
+test "--case gives what a study with its values written in does, under its name" with scenarios {
+  (name, reactant) = each(("normal", "8"), ("rich-feed", "11"), ("typo", "1e308"))
+  (command, option) =
+    each(("choose", ""), ("trace", ""), ("trace", " --csv"), ("states", " --at 496"))
+  line = "{command} study.json 0,6,6,0,0,0{option}"
+  with_tool(() => {
+    change_study(`m3": 8`, `m3": ` + reactant)
+    written_in = run_command(line)
+    expect run_command("{line} --case normal") == under_name("normal", written_in)
+
+    add_upsets([typo, rich_feed])
+    expect run_command("{line} --case {name}") == under_name(name, written_in)
+  })
+}
+
+test "--case takes any case's name, and lists them all if it's given another" with scenarios {
+  with_tool(() => {
+    command = "states study.json 0,0,0,0,6,6 --at 500"
+    expect run_command("{command} --case low-flow")
+      == refusal("there's no case named low-flow. The cases are: normal")
+
+    add_upsets([rich_feed, `{"name": "-10k"}`])
+    expect run_command("{command} --case -10k").stdout.starts_with("Case: -10k\n")
+    expect run_command("{command} --case rich")
+      == refusal("there's no case named rich. The cases are: normal, rich-feed, -10k")
   })
 }

@@ -1,6 +1,7 @@
 // The text that each command prints.
 import printf
 import unicode
+import ./cases { Cases }
 import ./choice { Candidate, Choice, Findings }
 import ./curves { Curve }
 import ./mesh
@@ -10,6 +11,11 @@ import ./studies { Positive, Study }
 import ./verdicts { Verdict }
 
 const yield_legend = "Yield is the product that leaves, in mol per m³ of pellet per second."
+
+// What goes above a report, which is nothing unless its case was picked by name.
+pub fn heading(cases: Cases) -> Text {
+  if cases.is_picked { "Case: {cases.all[0].name}\n" } else { "" }
+}
 
 pub fn states_report(study: Study, placement: Placement, curve: Curve, gas_k: F64) -> Text {
   claim result.ends_with(listing(curve.states_at(gas_k), study))
