@@ -9,9 +9,11 @@ pub data Yields { lowest: F64, highest: F64 }
 pub type Verdict {
   pub readonly is_rejected: Bool,
   pub readonly hottest: State,
+  pub readonly margin_k: F64,  // The limit less the hottest peak.
   pub readonly mean_yields: Yields,
 }
   claim @mean_yields.lowest.is_finite() and @mean_yields.highest.is_finite()
+  claim if @is_rejected { @margin_k < 0.0 } else { @margin_k >= 0.0 }
 
 pub spec fn is_in_range(state: State, study: Study) -> Bool {
   study.gas.low_temperature_k <= state.gas_k <= study.gas.high_temperature_k
@@ -42,15 +44,36 @@ pub fn judge(curve: Curve, study: Study) -> Verdict {
     result.is_rejected == (result.hottest.peak_k > study.pellet.max_temperature_k)
   }
 
+  claim if succeeds {
+    identical(result.margin_k, study.pellet.max_temperature_k - result.hottest.peak_k)
+  }
+
   mean = mean_yields(curve, study.gas)
   if not (mean.lowest.is_finite() and mean.highest.is_finite()) { fail Untraceable.overflow }
 
   operating = curve.states.filter(state => study.gas.operates_at(state.gas_k))
+  hottest = operating.max_by(state => state.peak_k) else panic("a curve crosses the range")
   Verdict {
     is_rejected: operating.any(state => overheats(state, study)),
-    hottest: operating.max_by(state => state.peak_k) else panic("a curve crosses the range"),
+    hottest,
+    margin_k: study.pellet.max_temperature_k - hottest.peak_k,
     mean_yields: mean,
   }
+}
+
+// The position of the worst case, given each case's verdict.
+pub fn find_worst(among: [Verdict]) -> Int {
+  require not among.is_empty()
+
+  // It has the least margin, and a tie goes to the earlier case.
+  claim 0 <= result < among.size
+  claim every verdict in among { among[result].margin_k <= verdict.margin_k }
+  claim every earlier in 0..result { among[result].margin_k < among[earlier].margin_k }
+
+  // A safe case is never shown as the worst while another overheats.
+  claim among[result].is_rejected == any verdict in among { verdict.is_rejected }
+
+  among.find_min_by(verdict => verdict.margin_k) else panic("there's a case")
 }
 
 pub fn overheats(state: State, study: Study) -> Bool {

@@ -17,6 +17,24 @@ test "overheating outside the range doesn't count" {
   expect not verdict.is_rejected and verdict.hottest.peak_k == 530.0
 }
 
+fn verdict_under(limit_k: F64, peak_k: F64) -> Verdict {
+  var study = oxidation()
+  study.pellet.max_temperature_k = limit_k
+  judge(sketch([(470.0, 480.0, 1.0), (520.0, peak_k, 1.0), (521.0, 2000.0, 1.0)]), study)
+}
+
+test "the worst case has the least unrounded margin, and not the hottest peak" {
+  (hot, close) = (verdict_under(900.0, 850.0), verdict_under(600.0, 590.0))
+  expect hot.margin_k == 50.0 and verdict_under(600.0, 625.0).margin_k == -25.0
+  expect find_worst([hot, close]) == 1
+  expect find_worst([hot, close, verdict_under(600.0, 590.001)]) == 2
+}
+
+test "a tie in margin goes to the earlier case" {
+  tied = [verdict_under(700.0, 690.0), verdict_under(800.0, 790.0), verdict_under(600.0, 590.0)]
+  expect find_worst(tied) == 0
+}
+
 test "the mean yields jump at the turning points" {
   curve =
     sketch([(470.0, 480.0, 1.0), (510.0, 530.0, 1.0), (480.0, 600.0, 6.0), (520.0, 650.0, 6.0)])
