@@ -2,6 +2,7 @@
 // nothing that traces or judges one can be affected by another.
 import json
 import system
+import ./curves { Untraceable }
 import ./studies { Film, Gas, Pellet, Positive, Reaction, Reactions, Study, Upset }
 
 const normal_name = "normal"
@@ -17,6 +18,22 @@ pub type Cases { pub readonly all: List<Case>, pub readonly is_picked: Bool = fa
   claim every case in @all { case.study.metal == @all[0].study.metal }
 
 pub fn Cases.first(self) -> read Study { @all[0].study }
+
+pub fn Cases.has_upsets(self) -> Bool { @all.size > 1 }
+
+// The case is only named if there are others.
+pub data UntracedCase { name: Text?, reason: Untraceable }
+
+pub UntracedCase is Shown {
+  fn text(self) -> LogLine {
+    name = @name else return "{@reason}"
+    "in case {system.unquoted_line(name)}, {@reason}"
+  }
+}
+
+pub fn Cases.blame(self, case: Case, reason: Untraceable) -> UntracedCase {
+  UntracedCase { name: if @has_upsets() { case.name } else { none }, reason }
+}
 
 pub data UnknownCase { name: Text, known: List<Text> }
 

@@ -1,6 +1,4 @@
-import ./samples { oxidation, oxidation_json, with_upsets }
-
-const film_json = `"film": { "mass_transfer_m_per_s": 0.05, "heat_transfer_w_per_m2_k": 100 },`
+import ./samples { film_json, oxidation, oxidation_json, with_upsets }
 
 fn complaint(upsets: [Str], study_json: Str = oxidation_json) -> Text {
   _ = parse(with_upsets(study_json, upsets)) catch e { return "{e}" }

@@ -1,5 +1,6 @@
 // Compares placements, and chooses the safe one that yields the most.
 import parallel
+import ./cases { Cases }
 import ./curves { Untraceable, trace_curve }
 import ./placements { Placement }
 import ./studies { Study }
@@ -15,35 +16,73 @@ pub data Findings {
   survives_any_cooling: Bool,
 }
 
-pub data Candidate { placement: Placement, outcome: Outcome }
+// It has an outcome for each case, beginning with the normal one.
+pub data Candidate { placement: Placement, outcomes: List<Outcome> } where outcomes.size >= 1
+
+// The verdict is the normal case's.
 pub data Choice { placement: Placement, verdict: Verdict }
 
-// It has the verdict on its placement's own curve, and is untraced only if there's no such verdict.
-pub spec fn Candidate.is_true_to(self, study: Study) -> Bool {
-  match @outcome {
-    :judged(findings) => trace_curve(study, @placement) returns curve
+// It has the verdict on the placement's own curve, and is untraced only if there's no such verdict.
+pub spec fn Outcome.is_true_to(self, study: Study, placement: Placement) -> Bool {
+  match self {
+    :judged(findings) => trace_curve(study, placement) returns curve
       and verdicts.judge(curve, study) returns verdict
       and identical(findings.verdict, verdict)
     :untraced(_) =>
-      not (trace_curve(study, @placement) returns curve and verdicts.judge(curve, study) returns _)
+      not (trace_curve(study, placement) returns curve and verdicts.judge(curve, study) returns _)
   }
 }
 
-pub fn assess_all(study: Study, compared: [Placement]) -> List<Candidate> {
-  proved require every placement in compared { placement.spends(study.metal) }
+pub spec fn Candidate.survives_every_case(self) -> Bool {
+  every outcome in @outcomes {
+    outcome is :judged(findings) and not findings.verdict.is_rejected
+  }
+}
 
-  // Each placement has one candidate, in the same order, with that placement's own outcome.
-  claim result.size == compared.size
-  claim every at, candidate in result {
-    candidate.placement == compared[at] and candidate.is_true_to(study)
+pub fn Candidate.is_safe(self) -> Bool {
+  claim result == @survives_every_case()
+
+  @outcomes.all(outcome => outcome is :judged(findings) and not findings.verdict.is_rejected)
+}
+
+pub fn Candidate.is_untraced(self) -> Bool {
+  claim result == any outcome in @outcomes { outcome is :untraced(_) }
+
+  @outcomes.any(outcome => outcome is :untraced(_))
+}
+
+// Each case's findings, unless one of them couldn't be traced.
+pub fn Candidate.findings(self) -> List<Findings>? {
+  var found = List<Findings>()
+  for outcome in @outcomes {
+    :judged(findings) = outcome else return none
+    found.push(findings)
   }
 
-  parallel.map(compared, placement => Candidate { placement, outcome: assess(study, placement) })
+  found
+}
+
+pub fn assess_all(cases: Cases, compared: [Placement]) -> List<Candidate> {
+  proved require every placement in compared { placement.spends(cases.first().metal) }
+
+  // Each placement has one candidate, in the same order, with its own outcome in every case.
+  claim result.size == compared.size
+  claim every at, candidate in result {
+    candidate.placement == compared[at]
+      and candidate.outcomes.size == cases.all.size
+      and every number, case in cases.all {
+        candidate.outcomes[number].is_true_to(case.study, compared[at])
+      }
+  }
+
+  parallel.map(compared, placement => {
+    Candidate { placement, outcomes: cases.all.map(case => assess(case.study, placement)) }
+  })
 }
 
 fn assess(study: Study, placement: Placement) -> Outcome {
   proved require placement.spends(study.metal)
-  claim Candidate { placement, outcome: result }.is_true_to(study)
+  claim result.is_true_to(study, placement)
 
   curve = trace_curve(study, placement) catch reason { return :untraced(reason) }
   verdict = verdicts.judge(curve, study) catch reason { return :untraced(reason) }
@@ -56,35 +95,43 @@ fn assess(study: Study, placement: Placement) -> Outcome {
   })
 }
 
-// Ranks by the least productive state at each temperature, since a pellet's history decides which
-// state it's in. A tie goes to the earlier candidate.
+// Ranks by the normal case's least productive state at each temperature, since a pellet's history
+// decides which state it's in. A tie goes to the earlier candidate.
 pub fn choose(candidates: [Candidate]) -> Choice? {
-  // What's chosen was traced, and wasn't rejected.
+  // What's chosen was traced in every case, and wasn't rejected in any.
   claim if result is some(chosen) {
-    not chosen.verdict.is_rejected and any candidate in candidates {
+    any candidate in candidates {
       candidate.placement == chosen.placement
-        and candidate.outcome is :judged(findings)
-        and identical(findings.verdict, chosen.verdict)
+        and candidate.survives_every_case()
+        and candidate.outcomes[0] is :judged(normal)
+        and identical(normal.verdict, chosen.verdict)
     }
   }
 
   // If any placement is safe then one is chosen, and none that's safe yields more.
   claim every candidate in candidates {
-    if candidate.outcome is :judged(findings) and not findings.verdict.is_rejected {
+    if candidate.survives_every_case() and candidate.outcomes[0] is :judged(normal) {
       result is some(chosen)
-        and findings.verdict.mean_yields.lowest <= chosen.verdict.mean_yields.lowest
+        and normal.verdict.mean_yields.lowest <= chosen.verdict.mean_yields.lowest
     }
   }
 
   var best: Choice? = none
   for candidate in candidates {
-    :judged(Findings { verdict, .. }) = candidate.outcome else continue
-    if verdict.is_rejected { continue }
+    :judged(Findings { verdict, .. }) = candidate.outcomes[0] else continue
+    if not candidate.is_safe() { continue }
     if best is some(rival) and not yields_more(verdict, rival.verdict) { continue }
     best = Choice { placement: candidate.placement, verdict }
   }
 
   best
+}
+
+// What the normal case alone would choose.
+pub fn choose_without_upsets(candidates: [Candidate]) -> Choice? {
+  choose(candidates.map(candidate => {
+    Candidate { placement: candidate.placement, outcomes: [candidate.outcomes[0]] }
+  }))
 }
 
 fn yields_more(a: Verdict, b: Verdict) -> Bool { a.mean_yields.lowest > b.mean_yields.lowest }

@@ -70,12 +70,12 @@ fn choose_placement(cases: Cases, written_placements: [Text]) -> Exit {
   // It compares just what was asked for, and prints the choice among all of those.
   claim if succeeds {
     any choice.assess_all(assessed, compared) returned candidates {
-      identical(assessed, cases.first())
+      identical(assessed, cases)
         and is_as_asked(compared, written_placements, cases.first().metal)
         and io.printed()
-          == "{reports.heading(cases)}{reports.choice_report(cases.first(), candidates, choice.choose(candidates))}\n"
+          == "{reports.heading(cases)}{reports.choice_report(cases, candidates, choice.choose(candidates))}\n"
         and result
-          == if candidates.any(candidate => candidate.outcome is :untraced(_)) {
+          == if candidates.any(candidate => candidate.is_untraced()) {
             Exit.untraced
           } else if choice.choose(candidates) is none {
             Exit.rejected
@@ -91,10 +91,10 @@ fn choose_placement(cases: Cases, written_placements: [Text]) -> Exit {
     written_placements.map(written => placements.parse(written, cases.first().metal))
   }
 
-  candidates = choice.assess_all(cases.first(), compared)
+  candidates = choice.assess_all(cases, compared)
   chosen = choice.choose(candidates)
-  Console.print(reports.heading(cases) + reports.choice_report(cases.first(), candidates, chosen))
-  if candidates.any(candidate => candidate.outcome is :untraced(_)) { return :untraced }
+  Console.print(reports.heading(cases) + reports.choice_report(cases, candidates, chosen))
+  if candidates.any(candidate => candidate.is_untraced()) { return :untraced }
   if chosen is none { :rejected } else { :success }
 }
 

@@ -403,3 +403,136 @@ test "--case takes any case's name, and lists them all if it's given another" wi
       == refusal("there's no case named rich. The cases are: normal, rich-feed, -10k")
   })
 }
+
+test "choose passes over the placements that an upset overheats, and says the cost" with scenarios {
+  set_time_limit(120s)
+  with_tool(() => {
+    add_upsets([rich_feed, low_flow])
+    stdout = """
+      Compared 15 placements of 12 portions in gas from 470 K to 520 K.
+      The pellet overheats above 700 K.
+      Verdicts also cover 2 upsets: rich-feed, low-flow.
+      Yields, peaks, ignition and extinction are those of the normal case.
+
+      placement    depth mm     verdict   worst case  margin K  low yield  high yield  peak K  ignition K  extinction K
+      6,6,0,0,0,0  0.000-0.379  rejected  rich-feed    -1713.6      8.459       38.60  1871.7       509.2          32.3
+      4,4,4,0,0,0  0.000-0.619  rejected  rich-feed    -1706.5      9.368       45.98  1860.6       510.1          70.6
+      3,3,3,3,0,0  0.000-0.920  rejected  rich-feed    -1700.5      9.467       53.82  1851.1       511.7          98.2
+      3,3,2,2,2,0  0.000-1.349  rejected  rich-feed    -1700.5      8.931       54.09  1851.1       512.6          98.2
+      2,2,2,2,2,2  0.000-3.000  rejected  rich-feed    -1690.5      5.103       66.31  1835.2       519.4         137.8
+      0,6,6,0,0,0  0.177-0.619  rejected  low-flow       -64.7      7.106       7.106   604.6           -             -
+      0,4,4,4,0,0  0.177-0.920  rejected  low-flow       -46.3      5.259       5.259   577.7           -             -
+      0,3,3,3,3,0  0.177-1.349  rejected  low-flow       -31.3      4.502       4.502   564.0           -             -
+      0,3,3,2,2,2  0.177-3.000  rejected  low-flow       -32.1      4.267       4.267   563.1           -             -
+      0,0,6,6,0,0  0.379-0.920  safe      low-flow        91.9      4.252       4.252   557.1           -             -
+      0,0,4,4,4,0  0.379-1.349  safe      low-flow       103.2      3.889       3.889   553.6           -             -
+      0,0,3,3,3,3  0.379-3.000  safe      low-flow       113.4      3.514       3.514   552.5           -             -
+      0,0,0,6,6,0  0.619-1.349  safe      low-flow       129.0      3.430       3.430   548.3           -             -
+      0,0,0,4,4,4  0.619-3.000  safe      low-flow       133.9      3.101       3.101   548.6           -             -
+      0,0,0,0,6,6  0.920-3.000  safe      rich-feed      141.3      2.668       2.668   545.5           -             -
+
+      Yield is the product that leaves, in mol per m³ of pellet per second.
+      Low and high yield take the least and the most productive state at each gas temperature,
+      averaged over the operating range.
+
+      Chosen: 0,0,6,6,0,0, with its metal 0.379-0.920 mm below the surface.
+      It has the greatest low yield of the safe placements.
+      Without the upsets, 0,6,6,0,0,0 would be chosen, with a low yield of 7.106.
+
+      """
+    expect run_command("choose study.json") == CommandResult { stdout }
+  })
+}
+
+test "an upset may add a film and have its own limit, and may cost nothing" with scenarios {
+  with_tool(() => {
+    bare = oxidation_json.replace(samples.film_json, "")
+    brief = low_flow.replace("}", `, "max_temperature_k": 790}`)
+    write_file("study.json", with_upsets(bare, [`{"name": "same"}`, brief]))
+    stdout = """
+      Compared 2 placements of 12 portions in gas from 470 K to 520 K.
+      The pellet overheats above 700 K.
+      Verdicts also cover 2 upsets: same, low-flow.
+      Yields, peaks, ignition and extinction are those of the normal case.
+
+      placement    depth mm     verdict  worst case  margin K  low yield  high yield  peak K  ignition K  extinction K
+      0,6,6,0,0,0  0.177-0.619  safe     low-flow        25.3      2.728       2.728   523.1           -             -
+      0,0,6,6,0,0  0.379-0.920  safe     normal         174.8      2.646       2.646   525.2           -             -
+
+      Yield is the product that leaves, in mol per m³ of pellet per second.
+      Low and high yield take the least and the most productive state at each gas temperature,
+      averaged over the operating range.
+
+      Chosen: 0,6,6,0,0,0, with its metal 0.177-0.619 mm below the surface.
+      It has the greatest low yield of the safe placements.
+
+      """
+    expect run_command("choose study.json 0,6,6,0,0,0 0,0,6,6,0,0") == CommandResult { stdout }
+  })
+}
+
+test "an upset's own range is searched for loops" with scenarios {
+  with_tool(() => {
+    cool = closed_loop_json.replace("620", "540").replace("660", "570")
+    hot_inlet = `{"name": "hot-inlet", "low_temperature_k": 620, "high_temperature_k": 660}`
+    write_file("study.json", with_upsets(cool, [hot_inlet]))
+    stdout = """
+      Compared 2 placements of 101 portions in gas from 540 K to 570 K.
+      The pellet overheats above 800 K.
+      Verdicts also cover 1 upset: hot-inlet.
+      Yields, peaks, ignition and extinction are those of the normal case.
+
+      placement  depth mm     verdict   worst case  margin K  low yield  high yield  peak K  ignition K  extinction K
+      100,0,1    0.000-1.200  rejected  hot-inlet     -325.0      1.604       1.604   570.1           -             -
+      101,0,0    0.000-0.152  safe      hot-inlet      133.3      1.604       1.604   570.1           -             -
+
+      Yield is the product that leaves, in mol per m³ of pellet per second.
+      Low and high yield take the least and the most productive state at each gas temperature,
+      averaged over the operating range.
+
+      Chosen: 101,0,0, with its metal 0.000-0.152 mm below the surface.
+      It has the greatest low yield of the safe placements.
+      Without the upsets, 100,0,1 would be chosen, with a low yield of 1.604.
+
+      """
+    expect run_command("choose study.json 100,0,1 101,0,0") == CommandResult { stdout }
+  })
+}
+
+test "a placement is untraced if any case is, even if another rejects it" with scenarios {
+  with_tool(() => {
+    add_upsets([rich_feed, typo])
+    stdout = """
+      Compared 1 placement of 12 portions in gas from 470 K to 520 K.
+      The pellet overheats above 700 K.
+      Verdicts also cover 2 upsets: rich-feed, typo.
+      Yields, peaks, ignition and extinction are those of the normal case.
+
+      placement    depth mm     verdict   worst case  margin K  low yield  high yield  peak K  ignition K  extinction K
+      0,6,6,0,0,0  0.177-0.619  untraced
+
+      Yield is the product that leaves, in mol per m³ of pellet per second.
+      Low and high yield take the least and the most productive state at each gas temperature,
+      averaged over the operating range.
+
+      Placement 0,6,6,0,0,0 is left out of the choice: in case typo, the study's numbers are too extreme to compute with.
+
+      No placement was found to be safe.
+      Without the upsets, 0,6,6,0,0,0 would be chosen, with a low yield of 7.106.
+
+      """
+    expect run_command("choose study.json 0,6,6,0,0,0") == CommandResult { exit_code: 3, stdout }
+  })
+}
+
+test "choose finds none safe if an upset overheats them all" with scenarios {
+  with_tool(() => {
+    add_upsets([rich_feed])
+    result = run_command("choose study.json 0,6,6,0,0,0")
+    expect result.exit_code == 1
+    expect result.stdout.contains(
+      "\nNo placement was found to be safe.\nWithout the upsets, 0,6,6,"
+    )
+    expect not run_command("choose study.json 6,6,0,0,0,0").stdout.contains("Without the upsets")
+  })
+}

@@ -103,9 +103,9 @@ pub fn curve_csv(curve: Curve) -> Text {
   text
 }
 
-pub fn choice_report(study: Study, candidates: [Candidate], chosen: Choice?) -> Text {
-  claim result.starts_with(comparison(candidates, study))
-  claim result.ends_with(conclusion(chosen, study))
+pub fn choice_report(cases: Cases, candidates: [Candidate], chosen: Choice?) -> Text {
+  claim result.starts_with(comparison(candidates, cases))
+  claim result.ends_with("{conclusion(chosen, cases.first())}{cost_of_upsets(candidates, chosen)}")
 
   var parts: List<Text> = [
     """
@@ -116,23 +116,48 @@ pub fn choice_report(study: Study, candidates: [Candidate], chosen: Choice?) -> 
   ]
 
   for candidate in candidates {
-    if candidate.outcome is :untraced(reason) {
-      parts.push("Placement {candidate.placement} is left out of the choice: {reason}.")
+    for at, outcome in candidate.outcomes {
+      :untraced(reason) = outcome else continue
+      why = cases.blame(cases.all[at], reason)
+      parts.push("Placement {candidate.placement} is left out of the choice: {why}.")
+      break
     }
   }
 
-  "{comparison(candidates, study)}\n{paragraphs(parts)}\n\n{conclusion(chosen, study)}"
+  ending = "{conclusion(chosen, cases.first())}{cost_of_upsets(candidates, chosen)}"
+  "{comparison(candidates, cases)}\n{paragraphs(parts)}\n\n{ending}"
 }
 
-fn comparison(candidates: [Candidate], study: Study) -> Text {
-  claim result.ends_with(candidate_table(candidates, study))
+fn comparison(candidates: [Candidate], cases: Cases) -> Text {
+  claim result.ends_with(candidate_table(candidates, cases))
 
+  study = cases.first()
   """
     Compared {candidates.size.with_noun("placement")} of {study.metal.portions.with_noun("portion")} in {operating_range(study)}.
     The pellet overheats above {study.pellet.max_temperature_k} K.
-
-    {candidate_table(candidates, study)}
+    {upset_lines(cases)}
+    {candidate_table(candidates, cases)}
     """
+}
+
+fn upset_lines(cases: Cases) -> Text {
+  if not cases.has_upsets() { return "" }
+
+  names = cases.all[1..].map(case => case.name)
+  """
+    Verdicts also cover {names.size.with_noun("upset")}: {names.join(", ")}.
+    Yields, peaks, ignition and extinction are those of the normal case.
+
+    """
+}
+
+// A further line, if the upsets ruled out the placement that would have been chosen.
+fn cost_of_upsets(candidates: [Candidate], chosen: Choice?) -> Text {
+  best = choice.choose_without_upsets(candidates) else return ""
+  if chosen?.placement == best.placement { return "" }
+
+  low_yield = amount(best.verdict.mean_yields.lowest)
+  "\nWithout the upsets, {best.placement} would be chosen, with a low yield of {low_yield}."
 }
 
 fn conclusion(chosen: Choice?, study: Study) -> Text {
@@ -148,47 +173,53 @@ fn conclusion(chosen: Choice?, study: Study) -> Text {
     """
 }
 
-fn candidate_table(candidates: [Candidate], study: Study) -> Text {
+fn candidate_table(candidates: [Candidate], cases: Cases) -> Text {
   // Below the headings, each candidate has a row of its own, in the order given.
   claim any unicode.format_table(rows, _) returned text {
     result == text
       and rows.size == candidates.size + 1
-      and every at, candidate in candidates { rows[at + 1] == candidate_row(candidate, study) }
+      and every at, candidate in candidates { rows[at + 1] == candidate_row(candidate, cases) }
   }
 
-  var rows: List<List<Text>> = [
-    [
-      "placement", "depth mm", "verdict", "low yield", "high yield", "peak K", "ignition K",
-      "extinction K",
-    ],
-  ]
-
-  rows.append(candidates.map(candidate => candidate_row(candidate, study)))
-  unicode.format_table(rows, [:left, :left, :left, :right, :right, :right, :right, :right])
-}
-
-fn candidate_row(candidate: Candidate, study: Study) -> List<Text> {
-  // A placement is only called safe if it was traced and wasn't rejected.
-  claim result.size >= 3
-    and (result[2] == "safe")
-      == (candidate.outcome is :judged(findings) and not findings.verdict.is_rejected)
-
-  var row: List<Text> = ["{candidate.placement}", depths(candidate.placement, study)]
-  match candidate.outcome {
-    :judged(findings) => row.append(findings_cells(findings))
-    :untraced(_) => row.push("untraced")
+  var headings: List<Text> = ["placement", "depth mm", "verdict"]
+  var alignments: List<unicode.Align> = [:left, :left, :left]
+  if cases.has_upsets() {
+    headings.append(["worst case", "margin K"])
+    alignments.append([:left, :right])
   }
 
-  row
+  alignments.grow_by(figure_headings.size, :right)
+  var rows: List<List<Text>> = [headings + figure_headings]
+  rows.append(candidates.map(candidate => candidate_row(candidate, cases)))
+  unicode.format_table(rows, alignments)
 }
 
-fn findings_cells(findings: Findings) -> List<Text> {
+fn candidate_row(candidate: Candidate, cases: Cases) -> List<Text> {
+  // A placement is only called safe if it was traced in every case, and wasn't rejected in any.
+  claim result.size >= 3 and (result[2] == "safe") == candidate.survives_every_case()
+
+  var row: List<Text> = ["{candidate.placement}", depths(candidate.placement, cases.first())]
+  by_case = candidate.findings() else return row + ["untraced"]
+  worst_at = verdicts.find_worst(by_case.map(findings => findings.verdict))
+  worst = by_case[worst_at].verdict
+  row.push(verdict_word(worst))
+  if cases.has_upsets() {
+    row.append([cases.all[worst_at].name, kelvin(worst.margin_k)])
+  }
+
+  row + figure_cells(by_case[0])
+}
+
+const figure_headings: List<Text> = [
+  "low yield", "high yield", "peak K", "ignition K", "extinction K",
+]
+
+fn figure_cells(findings: Findings) -> List<Text> {
   var extinctions = findings.extinction_k.map(kelvin)
   if findings.survives_any_cooling { extinctions.push("never") }
 
   verdict = findings.verdict
   [
-    verdict_word(verdict),
     amount(verdict.mean_yields.lowest),
     amount(verdict.mean_yields.highest),
     kelvin(verdict.hottest.peak_k),

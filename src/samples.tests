@@ -12,6 +12,9 @@ pub const loop_at_cold_end_json: Str = embed "../test/studies/loop_at_cold_end.j
 pub const loop_at_hot_end_json: Str = embed "../test/studies/loop_at_hot_end.json"
 pub const loop_beside_ignition_json: Str = embed "../test/studies/loop_beside_ignition.json"
 
+// The example's line for its film.
+pub const film_json = `"film": { "mass_transfer_m_per_s": 0.05, "heat_transfer_w_per_m2_k": 100 },`
+
 pub fn oxidation() -> Study {
   studies.parse(oxidation_json) catch _ { panic("the example is valid") }
 }
