@@ -1,7 +1,7 @@
 // Compares placements, and chooses the safe one that yields the most.
 import parallel
 import ./cases { Cases }
-import ./curves { Untraceable, trace_curve }
+import ./curves { Curve, Untraceable, trace_curve }
 import ./placements { Placement }
 import ./studies { Study }
 import ./verdicts { Verdict }
@@ -14,6 +14,16 @@ pub data Findings {
   ignition_k: List<F64>,
   extinction_k: List<F64>,
   survives_any_cooling: Bool,
+}
+
+pub fn Findings.new(curve: Curve, verdict: Verdict) -> Findings {
+  turns = curve.turning_points()
+  Findings {
+    verdict,
+    ignition_k: turns.filter(turn => turn.course == :ignition).map(turn => turn.gas_k),
+    extinction_k: turns.filter(turn => turn.course == :extinction).map(turn => turn.gas_k),
+    survives_any_cooling: curve.survives_any_cooling(),
+  }
 }
 
 // It has an outcome for each case, beginning with the normal one.
@@ -86,13 +96,7 @@ fn assess(study: Study, placement: Placement) -> Outcome {
 
   curve = trace_curve(study, placement) catch reason { return :untraced(reason) }
   verdict = verdicts.judge(curve, study) catch reason { return :untraced(reason) }
-  turns = curve.turning_points()
-  :judged(Findings {
-    verdict,
-    ignition_k: turns.filter(turn => turn.course == :ignition).map(turn => turn.gas_k),
-    extinction_k: turns.filter(turn => turn.course == :extinction).map(turn => turn.gas_k),
-    survives_any_cooling: curve.survives_any_cooling(),
-  })
+  :judged(Findings(curve, verdict))
 }
 
 // Ranks by the normal case's least productive state at each temperature, since a pellet's history

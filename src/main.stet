@@ -1,7 +1,7 @@
 // The command line. Only this module reads files or prints.
 import cli
 import io
-import ./cases { Cases }
+import ./cases { Cases, UntracedCase }
 import ./choice
 import ./curves { Untraceable, trace_curve }
 import ./placements { Placement }
@@ -99,34 +99,31 @@ fn choose_placement(cases: Cases, written_placements: [Text]) -> Exit {
 }
 
 fn trace_placement(cases: Cases, written_placement: Str, options: TraceOptions) -> Exit {
-  // It prints this placement's own curve and verdict, and the exit code is that verdict.
+  // It prints this placement's own curves and verdicts, and the exit code covers every case.
   claim if succeeds {
     placements.parse(written_placement, cases.first().metal) returns placement
-      and trace_curve(cases.first(), placement) returns curve
-      and verdicts.judge(curve, cases.first()) returns verdict
-      and result == (if verdict.is_rejected { Exit.rejected } else { Exit.success })
+      and verdicts.judge_each(cases, placement) returns judged
+      and result
+        == (if judged.any(one => one.verdict.is_rejected) { Exit.rejected } else { Exit.success })
       and io.printed()
         == if options.csv {
-          "{reports.curve_csv(curve)}\n"
+          "{reports.overall_csv(judged)}\n"
         } else {
-          "{reports.heading(cases)}{reports.trace_report(cases.first(), placement, curve, verdict)}\n"
+          "{reports.heading(cases)}{reports.overall_report(placement, judged)}\n"
         }
   }
 
   claim if fails { Console.print never called }
 
   placement = placements.parse(written_placement, cases.first().metal)
-  curve = trace_curve(cases.first(), placement)
-  verdict = verdicts.judge(curve, cases.first())
+  judged = verdicts.judge_each(cases, placement)
   if options.csv {
-    Console.print(reports.curve_csv(curve))
+    Console.print(reports.overall_csv(judged))
   } else {
-    Console.print(
-      reports.heading(cases) + reports.trace_report(cases.first(), placement, curve, verdict)
-    )
+    Console.print(reports.heading(cases) + reports.overall_report(placement, judged))
   }
 
-  if verdict.is_rejected { :rejected } else { :success }
+  if judged.any(one => one.verdict.is_rejected) { :rejected } else { :success }
 }
 
 fn list_states(cases: Cases, written_placement: Str, gas_k: Positive) -> Exit {
@@ -161,7 +158,7 @@ fn run(command: Command) -> Exit {
 fn main() -> u8 {
   command = cli.read<Command>("pellet") catch e { return cli.report(e) }
   exit = run(command) catch e {
-    reason: Exit = if e is Untraceable(_) { :untraced } else { :invalid }
+    reason: Exit = if e is Untraceable(_) | UntracedCase(_) { :untraced } else { :invalid }
     return io.report(reason.code, "pellet: {e}")
   }
 

@@ -330,6 +330,9 @@ const rich_feed = `{"name": "rich-feed", "reactant_mol_per_m3": 11}`
 const low_flow =
   `{"name": "low-flow", "mass_transfer_m_per_s": 0.035, "heat_transfer_w_per_m2_k": 60}`
 
+const start_up =
+  `{"name": "start-up", "low_temperature_k": 430, "high_temperature_k": 480, "activity_factor": 4}`
+
 const typo = `{"name": "typo", "reactant_mol_per_m3": 1e308}`
 
 fn add_upsets(upsets: [Str]) {
@@ -534,5 +537,102 @@ test "choose finds none safe if an upset overheats them all" with scenarios {
       "\nNo placement was found to be safe.\nWithout the upsets, 0,6,6,"
     )
     expect not run_command("choose study.json 6,6,0,0,0,0").stdout.contains("Without the upsets")
+  })
+}
+
+test "trace judges each case by its own range and limit, and reports the worst" with scenarios {
+  with_tool(() => {
+    add_upsets([rich_feed, low_flow.replace("}", `, "max_temperature_k": 780}`), start_up])
+    stdout = """
+      Placement 0,6,6,0,0,0 is rejected in 1 of 4 cases.
+
+      case       verdict   limit K  margin K  low yield  high yield  peak K  ignition K  extinction K
+      normal     safe        700.0      95.4      7.106       7.106   604.6           -             -
+      rich-feed  rejected    700.0      -9.2      28.74       42.19   709.2       501.6         489.7
+      low-flow   safe        780.0      15.3      23.22       42.12   764.7       498.0         476.8
+      start-up   safe        700.0     141.6      2.150       2.511   558.4       480.2         479.1
+
+      Worst case: rich-feed
+      Placement 0,6,6,0,0,0 is rejected in gas from 470 K to 520 K.
+      Hottest state: 709.2 K, in gas at 520.0 K. The limit is 700 K.
+      Mean yield: 28.74 in the least productive states, 42.19 in the most.
+
+      Turning points:
+      gas K  surface K  peak K  yield  selectivity
+      501.6      527.8   533.7  13.10       100.0%  ignition
+      489.7      585.7   603.8  47.69        99.6%  extinction
+
+      States across the operating range:
+      gas K  surface K  peak K   yield  selectivity
+      470.0      471.9   472.3  0.9459       100.0%
+      475.0      477.6   478.1   1.280       100.0%
+      480.0      483.5   484.3   1.741       100.0%
+      485.0      489.8   490.9   2.395       100.0%
+      490.0      496.7   498.2   3.366       100.0%
+      490.0      577.8   595.1   43.68        99.7%  unstable
+      490.0      594.1   612.9   51.59        99.5%
+      495.0      504.9   507.1   4.947       100.0%
+      495.0      554.8   567.7   29.87        99.9%  unstable
+      495.0      623.0   642.6   62.60        98.7%
+      500.0      516.8   520.6   8.388       100.0%
+      500.0      539.3   548.1   19.66       100.0%  unstable
+      500.0      639.6   659.3   67.37        98.0%
+      505.0      653.3   673.1   70.41        97.1%
+      510.0      665.6   685.6   72.46        96.0%
+      515.0      677.2   697.5   73.77        94.6%
+      520.0      688.5   709.2   74.46        93.0%  overheats
+
+      Yield is the product that leaves, in mol per m³ of pellet per second.
+
+      """
+    expect run_command("trace study.json 0,6,6,0,0,0") == CommandResult { exit_code: 1, stdout }
+  })
+}
+
+test "trace counts the cases that reject a placement, if any do" with scenarios {
+  (placement, exit_code, verdict, worst) = each(
+    ("0,0,6,6,0,0", 0, "safe in all 3", "low-flow"),
+    ("0,6,6,0,0,0", 1, "rejected in 2 of 3", "low-flow"),
+    ("6,6,0,0,0,0", 1, "rejected in 3 of 3", "rich-feed"),
+  )
+  with_tool(() => {
+    add_upsets([rich_feed, low_flow])
+    result = run_command("trace study.json {placement}")
+    expect result.exit_code == exit_code
+    expect result.stdout.starts_with("Placement {placement} is {verdict} cases.\n")
+    alone = run_command("trace study.json {placement} --case {worst}").stdout
+    expect result.stdout.ends_with(alone.replace("Case: ", "\n\nWorst case: "))
+  })
+}
+
+test "the CSV has every case's rows in turn, and exits with the verdict on all" with scenarios {
+  (placement, exit_code) = each(("0,0,6,6,0,0", 0), ("0,6,6,0,0,0", 1))
+  with_tool(() => {
+    add_upsets([rich_feed, start_up])
+    command = "trace study.json {placement} --csv"
+    var stdout = "gas_k,surface_k,peak_k,yield_mol_per_m3_s,consumption_mol_per_m3_s,course,case\n"
+    for name in ["normal", "rich-feed", "start-up"] {
+      alone = run_command("{command} --case {name}").stdout
+      for row in alone.lines()[1..] { stdout.add("{row},{name}\n") }
+    }
+
+    expect run_command(command) == CommandResult { exit_code, stdout }
+  })
+}
+
+test "the first case that can't be traced is named, and there's no report" with scenarios {
+  (command, option) = each(("trace", ""), ("trace", " --csv"))
+  line = "{command} study.json 0,6,6,0,0,0{option}"
+  reason = "the study's numbers are too extreme to compute with"
+  with_tool(() => {
+    long_name = "typo".repeat(100)
+    add_upsets([rich_feed, typo.replace("typo", long_name), typo])
+    expect run_command(line)
+      == CommandResult { exit_code: 3, stderr: "pellet: in case {long_name}, {reason}\n" }
+    expect run_command("choose study.json 0,6,6,0,0,0").stdout.count("in case ") == 1
+
+    write_file("study.json", with_upsets(oxidation_json.replace(": 200", ": 1e308"), [rich_feed]))
+    expect run_command(line)
+      == CommandResult { exit_code: 3, stderr: "pellet: in case normal, {reason}\n" }
   })
 }

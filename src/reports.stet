@@ -8,7 +8,7 @@ import ./mesh
 import ./placements { Placement }
 import ./states { State }
 import ./studies { Positive, Study }
-import ./verdicts { Verdict }
+import ./verdicts { JudgedCase, Verdict }
 
 const yield_legend = "Yield is the product that leaves, in mol per m³ of pellet per second."
 
@@ -26,7 +26,61 @@ pub fn states_report(study: Study, placement: Placement, curve: Curve, gas_k: F6
   "Placement {placement}: found {count} in gas at {gas_k} K{aside}.\n\n{listing(found, study)}"
 }
 
-pub fn trace_report(study: Study, placement: Placement, curve: Curve, verdict: Verdict) -> Text {
+// One case has just its own report. Several have the verdict over them all, a table, and the worst
+// one's report.
+pub fn overall_report(placement: Placement, judged: [JudgedCase]) -> Text {
+  require not judged.is_empty()
+  claim if any one in judged { one.verdict.is_rejected } {
+    result.starts_with("Placement {placement} is rejected ")
+  } else {
+    result.starts_with("Placement {placement} is safe ")
+  }
+
+  claim if worst_of(judged) returns worst {
+    result.ends_with(trace_report(worst.case.study, placement, worst.curve, worst.verdict))
+  }
+
+  worst = worst_of(judged)
+  report = trace_report(worst.case.study, placement, worst.curve, worst.verdict)
+  if judged.size == 1 { return report }
+
+  overall = overall_verdict(placement, judged)
+  "{overall}\n\n{case_table(judged)}\nWorst case: {worst.case.name}\n{report}"
+}
+
+fn worst_of(judged: [JudgedCase]) -> read JudgedCase {
+  require not judged.is_empty()
+
+  judged[verdicts.find_worst(judged.map(one => one.verdict))]
+}
+
+fn overall_verdict(placement: Placement, judged: [JudgedCase]) -> Text {
+  rejections = judged.count(one => one.verdict.is_rejected)
+  if rejections == 0 {
+    return "Placement {placement} is safe in all {judged.size} cases."
+  }
+
+  "Placement {placement} is rejected in {rejections} of {judged.size} cases."
+}
+
+fn case_table(judged: [JudgedCase]) -> Text {
+  headings: List<Text> = ["case", "verdict", "limit K", "margin K"]
+  var rows: List<List<Text>> = [headings + figure_headings]
+  rows.append(judged.map(case_row))
+  unicode.format_table(rows, [:left, :left, :right, :right, :right, :right, :right, :right, :right])
+}
+
+fn case_row(judged: JudgedCase) -> List<Text> {
+  row: List<Text> = [
+    judged.case.name,
+    verdict_word(judged.verdict),
+    kelvin(judged.case.study.pellet.max_temperature_k),
+    kelvin(judged.verdict.margin_k),
+  ]
+  row + figure_cells(Findings(judged.curve, judged.verdict))
+}
+
+fn trace_report(study: Study, placement: Placement, curve: Curve, verdict: Verdict) -> Text {
   claim result.starts_with(verdict_summary(study, placement, verdict))
 
   // It ends with all the states at each sampled temperature, in the order of their peaks.
@@ -90,14 +144,27 @@ fn loop_line(round: [State]) -> Text {
   "A closed loop of states lies apart from the curve, in gas {span}."
 }
 
+const csv_headings = "gas_k,surface_k,peak_k,yield_mol_per_m3_s,consumption_mol_per_m3_s,course"
+
+// Each case's rows in turn. If there are several cases, a last column names them.
+pub fn overall_csv(judged: [JudgedCase]) -> Text {
+  if judged is [only] { return curve_csv(only.curve) }
+
+  var text = "{csv_headings},case"
+  for one in judged { text.add(csv_rows(one.curve, ending: ",{one.case.name}")) }
+  text
+}
+
+fn curve_csv(curve: Curve) -> Text { csv_headings + csv_rows(curve, ending: "") }
+
 // The curve's states in order and then each loop's, apart from any in gas below absolute zero.
-pub fn curve_csv(curve: Curve) -> Text {
-  var text = "gas_k,surface_k,peak_k,yield_mol_per_m3_s,consumption_mol_per_m3_s,course"
+fn csv_rows(curve: Curve, ending: Str) -> Text {
+  var text = ""
   for state in curve.states {
     if state.gas_k <= 0.0 { continue }
     course = if state.loop_number is none { state.course.name } else { "loop" }
     text.add("\n{state.gas_k},{state.surface_k},{state.peak_k},")
-    text.add("{state.yield},{state.consumption},{course}")
+    text.add("{state.yield},{state.consumption},{course}{ending}")
   }
 
   text
