@@ -2,7 +2,8 @@
 // nothing that traces or judges one can be affected by another.
 import json
 import system
-import ./curves { Untraceable }
+import ./curves { Curve, Untraceable, trace_curve }
+import ./placements { Placement }
 import ./studies { Film, Gas, Pellet, Positive, Reaction, Reactions, Study, Upset }
 
 const normal_name = "normal"
@@ -33,6 +34,28 @@ pub UntracedCase is Shown {
 
 pub fn Cases.blame(self, case: Case, reason: Untraceable) -> UntracedCase {
   UntracedCase { name: if @has_upsets() { case.name } else { none }, reason }
+}
+
+pub data TracedCase { case: Case, curve: Curve }
+
+// Each case's curve, with exact states at `gas_k`. It fails at the first that can't be traced.
+pub fn Cases.trace_each(self, placement: Placement, gas_k: Positive) -> List<TracedCase> {
+  proved require placement.spends(@first().metal)
+  claim if succeeds {
+    result.size == @all.size and every at, case in @all {
+      identical(result[at].case, case)
+        and trace_curve(case.study, placement, also_at_k: gas_k) returns curve
+        and identical(result[at].curve, curve)
+    }
+  }
+
+  @all.map(case => {
+    curve = trace_curve(case.study, placement, also_at_k: gas_k) catch reason {
+      fail @blame(case, reason)
+    }
+
+    TracedCase { case, curve }
+  })
 }
 
 pub data UnknownCase { name: Text, known: List<Text> }

@@ -3,7 +3,6 @@ import cli
 import io
 import ./cases { Cases, UntracedCase }
 import ./choice
-import ./curves { Untraceable, trace_curve }
 import ./placements { Placement }
 import ./reports
 import ./studies { Metal, Positive, Study }
@@ -127,21 +126,19 @@ fn trace_placement(cases: Cases, written_placement: Str, options: TraceOptions) 
 }
 
 fn list_states(cases: Cases, written_placement: Str, gas_k: Positive) -> Exit {
-  // The curve is traced as far as this temperature, and has exact states there.
+  // Each case's curve is traced as far as this temperature, and has exact states there.
   claim if succeeds {
     placements.parse(written_placement, cases.first().metal) returns placement
-      and trace_curve(cases.first(), placement, also_at_k: gas_k) returns curve
+      and cases.trace_each(placement, gas_k) returns traced
       and io.printed()
-        == "{reports.heading(cases)}{reports.states_report(cases.first(), placement, curve, gas_k)}\n"
+        == "{reports.heading(cases)}{reports.states_report(placement, traced, gas_k)}\n"
   }
 
   claim if fails { Console.print never called }
 
   placement = placements.parse(written_placement, cases.first().metal)
-  curve = trace_curve(cases.first(), placement, also_at_k: gas_k)
-  Console.print(
-    reports.heading(cases) + reports.states_report(cases.first(), placement, curve, gas_k)
-  )
+  traced = cases.trace_each(placement, gas_k)
+  Console.print(reports.heading(cases) + reports.states_report(placement, traced, gas_k))
   :success
 }
 
@@ -158,7 +155,7 @@ fn run(command: Command) -> Exit {
 fn main() -> u8 {
   command = cli.read<Command>("pellet") catch e { return cli.report(e) }
   exit = run(command) catch e {
-    reason: Exit = if e is Untraceable(_) | UntracedCase(_) { :untraced } else { :invalid }
+    reason: Exit = if e is UntracedCase(_) { :untraced } else { :invalid }
     return io.report(reason.code, "pellet: {e}")
   }
 

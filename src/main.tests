@@ -621,7 +621,7 @@ test "the CSV has every case's rows in turn, and exits with the verdict on all" 
 }
 
 test "the first case that can't be traced is named, and there's no report" with scenarios {
-  (command, option) = each(("trace", ""), ("trace", " --csv"))
+  (command, option) = each(("trace", ""), ("trace", " --csv"), ("states", " --at 500"))
   line = "{command} study.json 0,6,6,0,0,0{option}"
   reason = "the study's numbers are too extreme to compute with"
   with_tool(() => {
@@ -634,5 +634,45 @@ test "the first case that can't be traced is named, and there's no report" with 
     write_file("study.json", with_upsets(oxidation_json.replace(": 200", ": 1e308"), [rich_feed]))
     expect run_command(line)
       == CommandResult { exit_code: 3, stderr: "pellet: in case normal, {reason}\n" }
+  })
+}
+
+test "states lists each case's under its name" with scenarios {
+  with_tool(() => {
+    add_upsets([start_up, rich_feed])
+    stdout = """
+      Case: normal
+      Placement 0,6,6,0,0,0: found 1 steady state in gas at 496 K.
+
+      gas K  surface K  peak K  yield  selectivity
+      496.0      502.2   503.6  3.119       100.0%
+
+      Case: start-up
+      Placement 0,6,6,0,0,0: found 1 steady state in gas at 496 K, which is outside the operating range.
+
+      gas K  surface K  peak K  yield  selectivity
+      496.0      596.7   611.0  48.88        98.3%
+
+      Case: rich-feed
+      Placement 0,6,6,0,0,0: found 3 steady states in gas at 496 K.
+
+      gas K  surface K  peak K  yield  selectivity
+      496.0      506.8   509.2  5.398       100.0%
+      496.0      551.9   564.0  27.90        99.9%  unstable
+      496.0      626.7   646.3  63.77        98.6%
+
+      Yield is the product that leaves, in mol per m³ of pellet per second.
+
+      """
+    expect run_command("states study.json 0,6,6,0,0,0 --at 496") == CommandResult { stdout }
+  })
+}
+
+test "states says which overheat by each case's own limit" with scenarios {
+  with_tool(() => {
+    add_upsets([`{"name": "strict", "max_temperature_k": 500}`])
+    report = run_command("states study.json 0,6,6,0,0,0 --at 496").stdout
+    (normal, strict) = report.cut_text("Case: strict")
+    expect not normal.contains("overheats") and strict?.contains("overheats") == true
   })
 }

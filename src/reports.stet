@@ -1,7 +1,7 @@
 // The text that each command prints.
 import printf
 import unicode
-import ./cases { Cases }
+import ./cases { Cases, TracedCase }
 import ./choice { Candidate, Choice, Findings }
 import ./curves { Curve }
 import ./mesh
@@ -17,13 +17,32 @@ pub fn heading(cases: Cases) -> Text {
   if cases.is_picked { "Case: {cases.all[0].name}\n" } else { "" }
 }
 
-pub fn states_report(study: Study, placement: Placement, curve: Curve, gas_k: F64) -> Text {
-  claim result.ends_with(listing(curve.states_at(gas_k), study))
+pub fn states_report(placement: Placement, traced: [TracedCase], gas_k: F64) -> Text {
+  // Each case has a section, in order, and nothing else comes before the legend.
+  claim result == "{states_sections(placement, traced, gas_k).join("\n")}\n{yield_legend}"
+
+  "{states_sections(placement, traced, gas_k).join("\n")}\n{yield_legend}"
+}
+
+fn states_sections(placement: Placement, traced: [TracedCase], gas_k: F64) -> List<Text> {
+  claim result.size == traced.size
+  claim every at, one in traced {
+    result[at].ends_with(state_table(one.curve.states_at(gas_k), one.case.study))
+  }
+
+  traced.map(one => {
+    title = if traced.size > 1 { "Case: {one.case.name}\n" } else { "" }
+    "{title}{states_section(one.case.study, placement, one.curve, gas_k)}"
+  })
+}
+
+fn states_section(study: Study, placement: Placement, curve: Curve, gas_k: F64) -> Text {
+  claim result.ends_with(state_table(curve.states_at(gas_k), study))
 
   found = curve.states_at(gas_k)
   aside = if study.gas.operates_at(gas_k) { "" } else { ", which is outside the operating range" }
   count = found.size.with_noun("steady state")
-  "Placement {placement}: found {count} in gas at {gas_k} K{aside}.\n\n{listing(found, study)}"
+  "Placement {placement}: found {count} in gas at {gas_k} K{aside}.\n\n{state_table(found, study)}"
 }
 
 // One case has just its own report. Several have the verdict over them all, a table, and the worst
