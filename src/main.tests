@@ -676,3 +676,11 @@ test "states says which overheat by each case's own limit" with scenarios {
     expect not normal.contains("overheats") and strict?.contains("overheats") == true
   })
 }
+
+test "the example with upsets buries the metal one layer deeper" with scenarios {
+  with_tool(() => {
+    write_file("study.json", samples.upsets_json)
+    result = run_command("choose study.json 0,6,6,0,0,0 0,0,6,6,0,0")
+    expect result.exit_code == 0 and result.stdout.contains("\nChosen: 0,0,6,6,0,0,")
+  })
+}

@@ -5,6 +5,7 @@ import ./states { State }
 import ./studies { Gas, Metal, Pellet, Reaction, Reactions, Shape, Study }
 
 pub const oxidation_json: Str = embed "../examples/oxidation.json"
+pub const upsets_json: Str = embed "../examples/upsets.json"
 
 // Each of these has a closed loop of states, when a little metal lies deep below a heavy shell.
 pub const closed_loop_json: Str = embed "../examples/closed_loop.json"
