@@ -4,7 +4,7 @@ import json
 import system
 import ./curves { Curve, Untraceable, trace_curve }
 import ./placements { Placement }
-import ./studies { Film, Gas, Pellet, Positive, Reaction, Reactions, Study, Upset }
+import ./studies { Film, Gas, Metal, Pellet, Positive, Reaction, Reactions, Study, Upset }
 
 const normal_name = "normal"
 
@@ -12,11 +12,15 @@ pub data Case { name: Text, study: Study }
 
 // The study's own conditions and then its upsets in the order written, or else just the one case
 // that was picked by name.
-pub type Cases { pub readonly all: List<Case>, pub readonly is_picked: Bool = false }
+pub type Cases {
+  pub readonly all: List<Case>,
+  pub readonly metal: Metal,
+  pub readonly is_picked: Bool = false,
+}
   claim @all.size >= 1
 
   // So a placement that fits one case fits them all.
-  claim every case in @all { case.study.metal == @all[0].study.metal }
+  claim every case in @all { case.study.metal == @metal }
 
 pub fn Cases.first(self) -> read Study { @all[0].study }
 
@@ -40,7 +44,7 @@ pub data TracedCase { case: Case, curve: Curve }
 
 // Each case's curve, with exact states at `gas_k`. It fails at the first that can't be traced.
 pub fn Cases.trace_each(self, placement: Placement, gas_k: Positive) -> List<TracedCase> {
-  proved require placement.spends(@first().metal)
+  proved require placement.spends(@metal)
   claim if succeeds {
     result.size == @all.size and every at, case in @all {
       identical(result[at].case, case)
@@ -76,7 +80,7 @@ pub fn Cases.pick(self, name: Str) -> Cases {
 
   picked = @all.first_where(case => case.name == name)
     else fail UnknownCase { name, known: @all.map(case => case.name) }
-  Cases { all: [picked], is_picked: true }
+  Cases { all: [picked], metal: @metal, is_picked: true }
 }
 
 pub table Fault  | message: LogLine {
@@ -110,7 +114,50 @@ fn upset_named_at(path: Str, source: [u8]) -> Text? {
   document.at("upsets").item(at).at("name").as_text()
 }
 
+// It's the study with the upset's values written in, and nothing else changed.
+spec fn is_written_in(written: Study, upset: Upset, own: Study) -> Bool {
+  factor = upset.activity_factor
+  max_temperature_k = upset.max_temperature_k else own.pellet.max_temperature_k
+  identical(written.pellet, Pellet { ..own.pellet, max_temperature_k })
+    and written.gas.reactant_mol_per_m3
+      == (upset.reactant_mol_per_m3 else own.gas.reactant_mol_per_m3)
+    and written.gas.low_temperature_k == (upset.low_temperature_k else own.gas.low_temperature_k)
+    and written.gas.high_temperature_k == (upset.high_temperature_k else own.gas.high_temperature_k)
+    and written.film?.mass_transfer_m_per_s
+      == (upset.mass_transfer_m_per_s else own.film?.mass_transfer_m_per_s)
+    and written.film?.heat_transfer_w_per_m2_k
+      == (upset.heat_transfer_w_per_m2_k else own.film?.heat_transfer_w_per_m2_k)
+    and written.reactions.reference_temperature_k == own.reactions.reference_temperature_k
+    and is_scaled(written.reactions.main, own.reactions.main, factor)
+    and is_scaled(written.reactions.side, own.reactions.side, factor)
+    and is_scaled(written.reactions.decay, own.reactions.decay, factor)
+    and written.metal == own.metal
+    and written.upsets.is_empty()
+}
+
+spec fn is_scaled(written: Reaction?, own: Reaction?, factor: Positive?) -> Bool {
+  some(times) = factor else return identical(written, own)
+  some(before) = own else return written is none
+  written is some(after)
+    and after.rate_per_portion_per_s == before.rate_per_portion_per_s * times
+    and identical(after.activation_kj_per_mol, before.activation_kj_per_mol)
+    and identical(after.heat_kj_per_mol, before.heat_kj_per_mol)
+}
+
 pub fn Cases.new(study: Study) -> Cases {
+  claim if study.upsets.is_empty() { succeeds }
+  claim if succeeds {
+    result.all[0].name == "normal" and identical(result.all[0].study, Study { ..study, upsets: [] })
+  }
+
+  // No upset is dropped, and none is affected by another.
+  claim if succeeds {
+    result.all.size == study.upsets.size + 1 and every at, upset in study.upsets {
+      result.all[at + 1].name == upset.name
+        and is_written_in(result.all[at + 1].study, upset, study)
+    }
+  }
+
   normal = Study { ..study, upsets: [] }
   var all: List<Case> = [Case { name: normal_name, study: normal }], names = Set<Text>()
   for upset in study.upsets {
@@ -125,7 +172,7 @@ pub fn Cases.new(study: Study) -> Cases {
     all.push(Case { name: upset.name, study: written })
   }
 
-  Cases { all }
+  Cases { all, metal: study.metal }
 }
 
 fn check_name(name: Str, earlier: Set<Text>) {
@@ -137,6 +184,8 @@ fn check_name(name: Str, earlier: Set<Text>) {
 }
 
 fn write_in(upset: Upset, own: Study) -> Study {
+  claim if succeeds { is_written_in(result, upset, own) }
+
   max_temperature_k = upset.max_temperature_k else own.pellet.max_temperature_k
   Study {
     pellet: Pellet { ..own.pellet, max_temperature_k },

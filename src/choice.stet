@@ -27,7 +27,7 @@ pub fn Findings.new(curve: Curve, verdict: Verdict) -> Findings {
 }
 
 // It has an outcome for each case, beginning with the normal one.
-pub data Candidate { placement: Placement, outcomes: List<Outcome> } where outcomes.size >= 1
+pub data Candidate { placement: Placement, outcomes: List<Outcome> }
 
 // The verdict is the normal case's.
 pub data Choice { placement: Placement, verdict: Verdict }
@@ -41,6 +41,11 @@ pub spec fn Outcome.is_true_to(self, study: Study, placement: Placement) -> Bool
     :untraced(_) =>
       not (trace_curve(study, placement) returns curve and verdicts.judge(curve, study) returns _)
   }
+}
+
+pub spec fn Candidate.is_true_to(self, cases: Cases) -> Bool {
+  @outcomes.size == cases.all.size
+    and every at, case in cases.all { @outcomes[at].is_true_to(case.study, @placement) }
 }
 
 pub spec fn Candidate.survives_every_case(self) -> Bool {
@@ -63,6 +68,13 @@ pub fn Candidate.is_untraced(self) -> Bool {
 
 // Each case's findings, unless one of them couldn't be traced.
 pub fn Candidate.findings(self) -> List<Findings>? {
+  claim (result is none) == any outcome in @outcomes { outcome is :untraced(_) }
+  claim if result is some(by_case) {
+    by_case.size == @outcomes.size and every at, outcome in @outcomes {
+      outcome is :judged(findings) and identical(by_case[at], findings)
+    }
+  }
+
   var found = List<Findings>()
   for outcome in @outcomes {
     :judged(findings) = outcome else return none
@@ -73,21 +85,22 @@ pub fn Candidate.findings(self) -> List<Findings>? {
 }
 
 pub fn assess_all(cases: Cases, compared: [Placement]) -> List<Candidate> {
-  proved require every placement in compared { placement.spends(cases.first().metal) }
+  proved require every placement in compared { placement.spends(cases.metal) }
 
   // Each placement has one candidate, in the same order, with its own outcome in every case.
   claim result.size == compared.size
   claim every at, candidate in result {
-    candidate.placement == compared[at]
-      and candidate.outcomes.size == cases.all.size
-      and every number, case in cases.all {
-        candidate.outcomes[number].is_true_to(case.study, compared[at])
-      }
+    candidate.placement == compared[at] and candidate.is_true_to(cases)
   }
 
-  parallel.map(compared, placement => {
-    Candidate { placement, outcomes: cases.all.map(case => assess(case.study, placement)) }
-  })
+  parallel.map(compared, placement => assess_in_each(cases, placement))
+}
+
+fn assess_in_each(cases: Cases, placement: Placement) -> Candidate {
+  proved require placement.spends(cases.metal)
+  claim result.placement == placement and result.is_true_to(cases)
+
+  Candidate { placement, outcomes: cases.all.map(case => assess(case.study, placement)) }
 }
 
 fn assess(study: Study, placement: Placement) -> Outcome {

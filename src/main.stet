@@ -70,7 +70,7 @@ fn choose_placement(cases: Cases, written_placements: [Text]) -> Exit {
   claim if succeeds {
     any choice.assess_all(assessed, compared) returned candidates {
       identical(assessed, cases)
-        and is_as_asked(compared, written_placements, cases.first().metal)
+        and is_as_asked(compared, written_placements, cases.metal)
         and io.printed()
           == "{reports.heading(cases)}{reports.choice_report(cases, candidates, choice.choose(candidates))}\n"
         and result
@@ -85,9 +85,9 @@ fn choose_placement(cases: Cases, written_placements: [Text]) -> Exit {
   }
 
   compared = if written_placements.is_empty() {
-    placements.bands(cases.first().metal)
+    placements.bands(cases.metal)
   } else {
-    written_placements.map(written => placements.parse(written, cases.first().metal))
+    written_placements.map(written => placements.parse(written, cases.metal))
   }
 
   candidates = choice.assess_all(cases, compared)
@@ -100,7 +100,7 @@ fn choose_placement(cases: Cases, written_placements: [Text]) -> Exit {
 fn trace_placement(cases: Cases, written_placement: Str, options: TraceOptions) -> Exit {
   // It prints this placement's own curves and verdicts, and the exit code covers every case.
   claim if succeeds {
-    placements.parse(written_placement, cases.first().metal) returns placement
+    placements.parse(written_placement, cases.metal) returns placement
       and verdicts.judge_each(cases, placement) returns judged
       and result
         == (if judged.any(one => one.verdict.is_rejected) { Exit.rejected } else { Exit.success })
@@ -114,7 +114,7 @@ fn trace_placement(cases: Cases, written_placement: Str, options: TraceOptions) 
 
   claim if fails { Console.print never called }
 
-  placement = placements.parse(written_placement, cases.first().metal)
+  placement = placements.parse(written_placement, cases.metal)
   judged = verdicts.judge_each(cases, placement)
   if options.csv {
     Console.print(reports.overall_csv(judged))
@@ -128,7 +128,7 @@ fn trace_placement(cases: Cases, written_placement: Str, options: TraceOptions) 
 fn list_states(cases: Cases, written_placement: Str, gas_k: Positive) -> Exit {
   // Each case's curve is traced as far as this temperature, and has exact states there.
   claim if succeeds {
-    placements.parse(written_placement, cases.first().metal) returns placement
+    placements.parse(written_placement, cases.metal) returns placement
       and cases.trace_each(placement, gas_k) returns traced
       and io.printed()
         == "{reports.heading(cases)}{reports.states_report(placement, traced, gas_k)}\n"
@@ -136,7 +136,7 @@ fn list_states(cases: Cases, written_placement: Str, gas_k: Positive) -> Exit {
 
   claim if fails { Console.print never called }
 
-  placement = placements.parse(written_placement, cases.first().metal)
+  placement = placements.parse(written_placement, cases.metal)
   traced = cases.trace_each(placement, gas_k)
   Console.print(reports.heading(cases) + reports.states_report(placement, traced, gas_k))
   :success

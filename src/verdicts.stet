@@ -78,7 +78,7 @@ pub spec fn is_true_to(judged: [JudgedCase], cases: Cases, placement: Placement)
 
 // Fails at the first case that can't be traced.
 pub fn judge_each(cases: Cases, placement: Placement) -> List<JudgedCase> {
-  proved require placement.spends(cases.first().metal)
+  proved require placement.spends(cases.metal)
   claim if succeeds { is_true_to(result, cases, placement) }
 
   cases.all.map(case => {
