@@ -1,6 +1,6 @@
 # Inside a Catalyst Pellet
 
-In a porous catalyst pellet, one gas temperature can have both a cool and a hot steady state. This command follows the curve of those states around its turning points, for each placement of a fixed budget of metal, and searches for closed loops of states apart from it. It reports yield, peak temperature, ignition and extinction, and chooses how deep the metal should go.
+In a porous catalyst pellet, one gas temperature can have both a cool and a hot steady state. This command follows the curve of those states around its turning points, for each placement of a fixed budget of metal, and searches for closed loops of states apart from it. It reports yield, peak temperature, ignition and extinction, and chooses how deep the metal should go, so that it also survives any upsets that you list.
 
 ## Running it
 
@@ -12,6 +12,8 @@ Build it with `stet build`, which writes tmp/main.
     tmp/main trace examples/oxidation.json 6,6,0,0,0,0 --csv         # its whole curve, to plot
     tmp/main states examples/oxidation.json 6,6,0,0,0,0 --at 491     # every state in gas at 491 K
     tmp/main trace examples/closed_loop.json 100,0,1                 # one that overheats on a loop
+    tmp/main choose examples/upsets.json                             # one that survives a bad day
+    tmp/main trace examples/upsets.json 0,6,6,0,0,0 --case low-flow  # one case alone
 
 The pellet is divided into layers of equal volume. A *placement* gives each layer's portions of metal, from the surface inward. A *band* spreads them evenly over neighboring layers, and `choose` tries every depth and width. It refuses to for more than 200 layers, but you can still give it placements. Here's part of its report:
 
@@ -32,7 +34,7 @@ A state on a closed loop counts like any other, for the lists, the hottest state
 | 0 | Done |
 | 1 | `choose` found no safe placement, or `trace` rejected its one |
 | 2 | The command line or the study is wrong |
-| 3 | A curve, or a loop that was found, couldn't be traced. `choose` still compares the others |
+| 3 | A curve, or a loop that was found, couldn't be traced in some case. `choose` still compares the others |
 
 ## The study
 
@@ -45,6 +47,25 @@ Start from [examples/oxidation.json](examples/oxidation.json). Each name ends wi
 | `gas` | The reactant's concentration, and the operating range of temperatures |
 | `reactions` | `main` (reactant to product), and optionally `side` (reactant to waste) and `decay` (product to waste). Each is first order, with an activation energy and the heat that it *releases*. Its rate constant is the one at the reference temperature, with one portion of metal spread through the whole pellet |
 | `metal` | The budget of `portions`, the number of `layers`, and optionally `max_per_layer` |
+| `upsets` | Optionally, a list of other conditions that a placement has to survive |
+
+## Upsets
+
+See [examples/upsets.json](examples/upsets.json). Each upset has its own `name`, of a-z, 0-9 and hyphens, which can't be `normal`. It may give any of these, and what it leaves out is the study's own:
+
+- `reactant_mol_per_m3`, `low_temperature_k` and `high_temperature_k`
+- `mass_transfer_m_per_s` and `heat_transfer_w_per_m2_k`. If the study has no film, give both or neither
+- `max_temperature_k`
+- `activity_factor`, which multiplies every reaction's rate constant
+
+The *cases* are the study's own conditions, named `normal`, and then the upsets. Each is traced, searched for loops and judged by its own range and limit, so the time grows in step with their number. A placement is safe only if it's safe in every case, and is untraced if any case is. A case's *margin* is its limit less its hottest peak. The *worst case* has the least margin, and a tie goes to the earlier one.
+
+**Conditions between the cases aren't checked,** and nor are two upsets at once. A placement that's safe with a rich feed and safe at low flow may overheat with both, or with a feed between the two that you gave. Give any such condition an upset of its own.
+
+- `choose` adds each placement's worst case and margin. The other figures are the normal case's, and so is the low yield that it chooses by. If the normal case alone would choose another placement, a last line gives that one.
+- `trace` gives the verdict over all the cases, a table of them, and the worst one's report. With `--csv` it prints every case's rows, with a last column, `case`.
+- `states` lists each case's states in turn.
+- `--case NAME`, on any command, looks at that case alone, as if it were the whole study. Except in the CSV, a first line names it.
 
 ## How it works
 
@@ -63,10 +84,11 @@ The proofs are about the states that the solver finds. That it finds the right o
 
 Proved, for every input:
 - **The budget.** Every placement that's traced uses exactly the budget of portions, with no layer over its capacity. `choose` compares just the placements that you give it, or else every band that can hold the metal. The bands are refused exactly when there are over 200 layers. Reading a placement's text, and spreading its metal over the mesh, are only tested.
-- **The states.** `states` prints a row for each state found at your temperature, in order of peak temperature, and no other rows. `trace` does so for each temperature that it samples. Which temperatures those are, what's written in a row, the table of turning points, the loops' lines and the CSV's lines are only tested.
-- **The verdict.** A placement is rejected exactly when a state found in the operating range, on the curve or on a loop, is above the limit. Its hottest state is one of those in the range, and none of them is hotter. The first line of `trace`'s report gives that verdict.
-- **The choice.** `choose` prints a row for each placement that it compares, which says "safe" only if that placement's own curve was traced and wasn't rejected. The placement that it names is a safe one, and no safe one has a greater low yield. If any is safe, one is named. Working out the yields, breaking ties and the rest of a row are only tested.
-- **A curve that can't be followed.** Only a connected curve that got as far as its hot end, which is at or above the top of the operating range, is judged or listed. Otherwise `trace` and `states` print no report, and `choose` leaves that placement out of the choice.
+- **The cases.** An accepted study has its normal case and then one for each upset, which is the study with just that upset's values written in. Each case's curve and verdict come from that study alone. Which upsets are refused, and that `--case` reaches each command, are only tested.
+- **The states.** For each case, `states` prints a row for each state found at your temperature, in order of peak temperature, and no other rows. `trace` does so in the case that it reports, for each temperature that it samples. Which temperatures those are, what's written in a row, the table of turning points, the loops' lines and the CSV's lines are only tested.
+- **The verdict.** A case rejects a placement exactly when a state found in its operating range, on the curve or on a loop, is above its limit. Its hottest state is one of those in the range, and none of them is hotter. `trace`'s report begins by calling the placement rejected if any case rejects it, and safe otherwise. Of a list of verdicts, the one that's picked as the worst is the first with the least margin. The count of rejecting cases, the table of cases and that the reports name the worst one are only tested.
+- **The choice.** `choose` prints a row for each placement that it compares, which says "safe" only if that placement's own curve was traced in every case and wasn't rejected in any. The placement that it chooses is a safe one, and no safe one has a greater low yield in the normal case. If any is safe, one is chosen. Working out the yields, breaking ties, the rest of a row and the line on what would be chosen without the upsets are only tested.
+- **A curve that can't be followed.** Only a connected curve that got as far as its hot end, which is at or above the top of the operating range, is judged or listed. If any case's didn't, `trace` and `states` print no report, and `choose` leaves that placement out of the choice.
 
 Only tested:
 - The states' temperatures and yields, and the turning points. These are compared with Thiele's and Wheeler's formulas, Frank-Kamenetskii's ignition limits, a stirred tank's closed form, and two separate solvers. One has a single reaction and no film, and also checks three reactions that act as one (src/shooting.tests). The other has a film and all three reactions, and checks the example's hot states and a mean yield across its ignition (src/relaxation.tests). Neither covers reactions with different activation energies in a pellet that has several states even with its surface temperature fixed.

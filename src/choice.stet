@@ -26,10 +26,10 @@ pub fn Findings.new(curve: Curve, verdict: Verdict) -> Findings {
   }
 }
 
-// It has an outcome for each case, beginning with the normal one.
+// It has an outcome for each case, in order. The first is the normal one, unless one was picked.
 pub data Candidate { placement: Placement, outcomes: List<Outcome> }
 
-// The verdict is the normal case's.
+// The verdict is the first case's.
 pub data Choice { placement: Placement, verdict: Verdict }
 
 // It has the verdict on the placement's own curve, and is untraced only if there's no such verdict.
