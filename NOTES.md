@@ -1,7 +1,7 @@
 # Notes
 
 ## Open questions
-None.
+- **What should happen when percentages round to the wrong total?** Rounding each layer to the nearest portion can break rule 1, even though the percentages add up to 100. With 12 portions, `0%,12.5%,37.5%,50%,0%,0%` rounds to `0,2,5,6,0,0`, which is 13. For now such a placement is refused with exit code 2, and the message shows what it rounds to. This is common when several layers hold metal. The other way is to add or drop portions in the layers that were nearest to a half. That would accept it, but the program would be picking the layer, and one portion can change a verdict.
 
 ## Rules that must always hold
 1. Every placement uses exactly my number of metal portions.
@@ -13,6 +13,8 @@ None.
 7. Within my operating range, `choose`, `trace` and `states` find the same loops.
 8. Searching for loops doesn't change the report on a placement that has none.
 9. A case's figures are those of a study with its values written in, whatever other upsets there are.
+10. A placement in percentages gets the same figures, verdict and exit code as the portions that its report shows.
+11. Taking percentages doesn't change whether a placement in portions is accepted, or its report.
 
 ## Other rules
 - A loop is refined until it meets the usual margins, however long that takes.
@@ -20,6 +22,8 @@ None.
 - States whose peaks differ only by rounding, as when several use up all the reactant, may be listed in any order.
 - Unstable states count, both for rejection and for the low and high yields.
 - Portions that don't divide evenly over a band go to its outer layers.
+- A placement with a `%` anywhere is read as percentages. Its faults are looked for in this order: the entries, their sum, the number of layers, `max_per_layer`, and the total of the rounded portions.
+- `max_per_layer` applies to a layer's portions after rounding.
 - A tie in yield goes to the placement that's listed first. Bands are listed shallowest first, and then thinnest first.
 - The curve's turning points are reported even outside the operating range, but not an ignition in gas below 0.1 K, or the extinction or "never" that follows it along the curve. The CSV doesn't mark those either. Each one where the gas stops getting hotter is called an ignition, and each of the others an extinction, even between two unstable branches.
 - If a hot state survives any cooling, its extinction is shown as "never". The CSV then has a gap, where the curve passes through gas below 0 K.
