@@ -1,4 +1,5 @@
 // The ways to share the metal budget among the pellet's layers.
+import system
 import ./studies { Metal }
 
 // How many portions of metal each layer holds, from the surface inward.
@@ -27,24 +28,38 @@ pub spec fn Placement.is_band(self, metal: Metal, depth: Int, width: Int) -> Boo
 
 pub type Misfit =
   | not_counts
+  | not_percentages
+  | not_100_percent
   | wrong_layers(given: Int, wanted: Int)
   | overloaded(capacity: Int)
   | wrong_total(wanted: Int)
+  | wrong_rounded_total(rounded: List<Int>, wanted: Int)
 
 pub Misfit is Shown {
   fn text(self) -> LogLine {
     match self {
       :not_counts => "a placement is each layer's portions from the surface inward, as in 0,6,6,0"
+      :not_percentages =>
+        "in percentages, every entry is digits with at most two decimals and then %, as in 12.5%"
+      :not_100_percent => "a placement's percentages have to add up to exactly 100"
       :wrong_layers(given, wanted) => "a placement needs {wanted} layers, but this has {given}"
       :overloaded(capacity) => "a layer can't hold more than {capacity} portions"
       :wrong_total(wanted) => "a placement has to use exactly {wanted} portions"
+      :wrong_rounded_total(rounded, wanted) => {
+        counts = system.unquoted_line(Placement { portions: rounded }.text())
+        "a placement has to use exactly {wanted} portions, but these percentages round to {counts}"
+      }
     }
   }
 }
 
-// Reads a placement such as "0,6,6,0".
+// Reads a placement such as "0,6,6,0" or "0%,12.5%,87.5%,0%".
 pub fn parse(text: Str, metal: Metal) -> Placement {
   claim if succeeds { result.spends(metal) }
+
+  if text.has('%') {
+    return of_shares(text.split(',').map(word => parse_share(word.trim())), metal)
+  }
 
   var portions = List<Int>()
   for word in text.split(',') {
@@ -69,6 +84,42 @@ pub fn of(portions: [Int], metal: Metal) -> Placement {
   if portions.any(count => count > capacity) { fail Misfit.overloaded(capacity) }
 
   Placement { portions }
+}
+
+// A layer's part of the metal, in hundredths of a percent, so that sums and halves are exact.
+type Share = Int where 0 <= it <= whole_share
+
+const whole_share = 10_000
+
+// Reads a percentage such as "12.5%".
+fn parse_share(entry: Str) -> Share {
+  number = entry.strip_suffix("%") else fail Misfit.not_percentages
+  (units, after_point) = number.cut('.')
+  decimals = after_point else "00"
+  if not is_digits(units) or not is_digits(decimals) or decimals.size > 2 {
+    fail Misfit.not_percentages
+  }
+
+  // However many digits it has, one entry that's over 100% takes the sum over too.
+  hundredths = "{units}{decimals.pad_end(2, '0')}".parse_digits(10) else fail Misfit.not_100_percent
+  Share.of(hundredths) else fail Misfit.not_100_percent
+}
+
+fn is_digits(text: Str) -> Bool {
+  not text.is_empty() and text.bytes.all(byte => byte.is_digit())
+}
+
+// Rounds each layer's share to whole portions. If those miss the budget it refuses them, since
+// adding or dropping a portion in a layer of its own choosing could change the verdict.
+fn of_shares(shares: [Share], metal: Metal) -> Placement {
+  if shares.sum(share => i128(share)) != whole_share { fail Misfit.not_100_percent }
+
+  portions = shares.map(share => metal.portions.mul_div(share, whole_share, :half_up) else never)
+  of(portions, metal) catch Misfit.wrong_total(wanted) {
+    capacity = metal.layer_capacity()
+    if portions.any(count => count > capacity) { fail Misfit.overloaded(capacity) }
+    fail Misfit.wrong_rounded_total(portions, wanted)
+  }
 }
 
 const max_banded_layers = 200
