@@ -9,7 +9,8 @@ import ./studies { Metal, Positive, Study }
 import ./verdicts
 
 // Traces the steady states of a catalyst pellet, and chooses how deep to place its metal. STUDY is
-// a JSON file. PLACEMENT is each layer's portions of metal from the surface inward, as in 0,6,6,0.
+// a JSON file. PLACEMENT is each layer's portions of metal from the surface inward, as in 0,6,6,0,
+// or its percentage of the metal, as in 0%,12.5%,87.5%,0%, which is rounded to whole portions.
 type Command =
   // compare these placements, or else every band
   | choose(study: cli.File, placement: List<Text>, ChooseOptions)
