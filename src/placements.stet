@@ -109,9 +109,37 @@ fn is_digits(text: Str) -> Bool {
   not text.is_empty() and text.bytes.all(byte => byte.is_digit())
 }
 
+// It's within half a portion of the share, and on the upper side if both sides are that near.
+spec fn is_nearest(count: Int, share: Int, budget: Int) -> Bool {
+  -5000 < count * 10_000 - share * budget <= 5000
+}
+
 // Rounds each layer's share to whole portions. If those miss the budget it refuses them, since
 // adding or dropping a portion in a layer of its own choosing could change the verdict.
 fn of_shares(shares: [Share], metal: Metal) -> Placement {
+  claim if succeeds {
+    shares.sum() == 10_000
+      and result.portions.size == shares.size
+      and every at, share in shares { is_nearest(result.portions[at], share, metal.portions) }
+  }
+
+  // No metal is gained or lost by rounding, or put in a layer that was given none.
+  claim if succeeds {
+    result.spends(metal) and every at, share in shares {
+      if share == 0 { result.portions[at] == 0 }
+    }
+  }
+
+  // They're never refused if they add up to 100% and the nearest portions fit.
+  claim every fitting: Placement {
+    if shares.sum() == 10_000
+        and fitting.spends(metal)
+        and shares.size == metal.layers
+        and every at, share in shares { is_nearest(fitting.portions[at], share, metal.portions) } {
+      succeeds
+    }
+  }
+
   if shares.sum(share => i128(share)) != whole_share { fail Misfit.not_100_percent }
 
   portions = shares.map(share => metal.portions.mul_div(share, whole_share, :half_up) else never)
