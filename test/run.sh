@@ -68,6 +68,15 @@ sed 's/"layers": 200/"layers": 201/' finest.json > too_fine.json
 expect_exit 2 "$PROGRAM" choose too_fine.json
 expect_text err 'more than 200 layers'
 
+# The most layers that percentages can put metal in, each with the least that can be written.
+sed 's/"portions": 12, "layers": 24/"portions": 10000, "layers": 10000/
+  s/0.03,/3.6e-5,/; s/0.00002,/2.4e-8,/' study.json > thinnest.json
+in_every_layer() { yes "$1" | head -n 10000 | paste -sd , -; }
+expect_exit 1 "$PROGRAM" trace thinnest.json "$(in_every_layer 1)"
+mv out in_portions
+expect_exit 1 "$PROGRAM" trace thinnest.json "$(in_every_layer 0.01%)"
+cmp out in_portions
+
 expect_exit 2 "$PROGRAM" choose missing
 expect_text err 'no such file or folder'
 
