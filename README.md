@@ -9,6 +9,7 @@ Build it with `stet build`, which writes tmp/main.
     tmp/main choose examples/oxidation.json                          # compare every band of metal
     tmp/main choose examples/oxidation.json 0,6,6,0,0,0 0,6,0,0,0,6  # compare just these
     tmp/main trace examples/oxidation.json 6,6,0,0,0,0               # one placement in detail
+    tmp/main trace examples/oxidation.json 0%,50%,50%,0%,0%,0%       # one in percentages
     tmp/main trace examples/oxidation.json 6,6,0,0,0,0 --csv         # its whole curve, to plot
     tmp/main states examples/oxidation.json 6,6,0,0,0,0 --at 491     # every state in gas at 491 K
     tmp/main trace examples/closed_loop.json 100,0,1                 # one that overheats on a loop
@@ -35,6 +36,13 @@ A state on a closed loop counts like any other, for the lists, the hottest state
 | 1 | `choose` found no safe placement, or `trace` rejected its one |
 | 2 | The command line or the study is wrong |
 | 3 | A curve, or a loop that was found, couldn't be traced in some case. `choose` still compares the others |
+
+## Percentages
+
+Any placement may be written as each layer's percentage of the metal, from the surface inward, as in `0%,12.5%,43.75%,43.75%,0%,0%`. Every entry is digits with at most two decimals and then `%`, and they have to add up to exactly 100. Each layer gets its percentage of the study's portions, rounded to the nearest whole portion, and an exact half rounds up. With 12 portions that example is `0,2,5,5,0,0`, which is what the reports call it. `choose` can be given some placements in each form.
+
+- **A small percentage may round to no metal at all.** With 12 portions, 4.16% or less does. The verdict is on the portions that the report shows, and a little metal can decide it: in examples/closed_loop.json, `101,0,0` is safe and `100,0,1` overheats.
+- **Percentages that round to more or less than the budget are refused,** even though they add up to 100. With 12 portions, `0%,12.5%,37.5%,50%,0%,0%` rounds to `0,2,5,6,0,0`, which is 13. The message shows those portions, so that you can choose which layer to change.
 
 ## The study
 
@@ -84,6 +92,7 @@ The proofs are about the states that the solver finds. That it finds the right o
 
 Proved, for every input:
 - **The budget.** Every placement that's traced uses exactly the budget of portions, with no layer over its capacity. `choose` compares just the placements that you give it, or else every band that can hold the metal. The bands are refused exactly when there are over 200 layers. Reading a placement's text, and spreading its metal over the mesh, are only tested.
+- **Percentages.** Once they're read, they're accepted exactly when they add up to 100 and their nearest portions, with halves rounded up, fit the layers and the budget. Each layer then gets just those portions, and one with 0% gets none. The reports and verdicts come from the portions alone, however they were written. Which text counts as a percentage, which reason a refusal gives, and that portions are read as they were before are only tested.
 - **The cases.** An accepted study has its normal case and then one for each upset, which is the study with just that upset's values written in. Each case's curve and verdict come from that study alone. Which upsets are refused, and that `--case` reaches each command, are only tested.
 - **The states.** For each case, `states` prints a row for each state found at your temperature, in order of peak temperature, and no other rows. `trace` does so in the case that it reports, for each temperature that it samples. Which temperatures those are, what's written in a row, the table of turning points, the loops' lines and the CSV's lines are only tested.
 - **The verdict.** A case rejects a placement exactly when a state found in its operating range, on the curve or on a loop, is above its limit. Its hottest state is one of those in the range, and none of them is hotter. `trace`'s report begins by calling the placement rejected if any case rejects it, and safe otherwise. Of a list of verdicts, the one that's picked as the worst is the first with the least margin. The count of rejecting cases, the table of cases and that the reports name the worst one are only tested.
