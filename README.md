@@ -88,16 +88,20 @@ No slow change of the gas leads to a closed loop, though a hot start may. So at 
 
 ## What's proved, and what's tested
 
-The proofs are about the states that the solver finds. That it finds the right ones is only tested. They cover runs that finish, and don't rule out a panic or running out of memory.
+The proofs are about the states that the solver finds, so **"safe" means that no state that was found overheats.** That it finds the right states, or can trace a given study at all, is only tested. The proofs also start after the study and the placements have been read, and don't rule out a crash or a run that never ends.
 
 Proved, for every input:
-- **The budget.** Every placement that's traced uses exactly the budget of portions, with no layer over its capacity. `choose` compares just the placements that you give it, or else every band that can hold the metal. The bands are refused exactly when there are over 200 layers. Reading a placement's text, and spreading its metal over the mesh, are only tested.
-- **Percentages.** Once they're read, they're accepted exactly when they add up to 100 and their nearest portions, with halves rounded up, fit the layers and the budget. Each layer then gets just those portions, and one with 0% gets none. The reports and verdicts come from the portions alone, however they were written. Which text counts as a percentage, which reason a refusal gives, and that portions are read as they were before are only tested.
-- **The cases.** An accepted study has its normal case and then one for each upset, which is the study with just that upset's values written in. Each case's curve and verdict come from that study alone. Which upsets are refused, and that `--case` reaches each command, are only tested.
-- **The states.** For each case, `states` prints a row for each state found at your temperature, in order of peak temperature, and no other rows. `trace` does so in the case that it reports, for each temperature that it samples. Which temperatures those are, what's written in a row, the table of turning points, the loops' lines and the CSV's lines are only tested.
-- **The verdict.** A case rejects a placement exactly when a state found in its operating range, on the curve or on a loop, is above its limit. Its hottest state is one of those in the range, and none of them is hotter. `trace`'s report begins by calling the placement rejected if any case rejects it, and safe otherwise. Of a list of verdicts, the one that's picked as the worst is the first with the least margin. The count of rejecting cases, the table of cases and that the reports name the worst one are only tested.
-- **The choice.** `choose` prints a row for each placement that it compares, which says "safe" only if that placement's own curve was traced in every case and wasn't rejected in any. The placement that it chooses is a safe one, and no safe one has a greater low yield in the normal case. If any is safe, one is chosen. Working out the yields, breaking ties, the rest of a row and the line on what would be chosen without the upsets are only tested.
-- **A curve that can't be followed.** Only a connected curve that got as far as its hot end, which is at or above the top of the operating range, is judged or listed. If any case's didn't, `trace` and `states` print no report, and `choose` leaves that placement out of the choice.
+- **The budget.** Every placement that's traced uses exactly the budget of portions, with no layer over its capacity. Spreading that metal over the solver's mesh is only tested.
+- **What's compared.** `choose` compares just the placements that you give it. If you give none, it leaves out no band that can hold the metal, and refuses only if there are over 200 layers.
+- **Percentages.** Each layer gets its nearest whole number of portions, with halves rounded up, so one with 0% gets none. Percentages are accepted exactly when they add up to 100 and those portions fit the layers and the budget. The reports and verdicts come from the portions alone.
+- **The cases.** An accepted study has its normal case and then one for each upset, which is the study with just that upset's values written in. No case affects another's curve or verdict.
+- **The states.** For each case, `states` prints a row for each state found at your temperature, in order of peak temperature, and no other rows. `trace` does the same at each temperature that it lists, in the one case that it shows in full.
+- **The verdict.** A case rejects a placement exactly when a state found in its operating range, on the curve or on a loop, is above its limit. Its hottest state is the hottest of those found in the range. `trace`'s report begins by calling the placement rejected if any case rejects it, and safe otherwise.
+- **The worst case.** It's the one with the least margin, and a tie goes to the earlier one. That the reports print its name is only tested.
+- **The choice.** `choose` prints a row for each placement, which says "safe" only if that placement was traced in every case and rejected in none. If any placement is safe, it chooses a safe one, and no safe one has a greater low yield in the normal case. Working out the yields and breaking ties are only tested.
+- **A curve that can't be followed.** A placement is only judged if its connected curve was followed past the top of the operating range, in every case. Otherwise `trace` and `states` print no report, and `choose` leaves it out of the choice.
+
+With `--case`, these rules cover that case alone, and it stands in for the normal one.
 
 Only tested:
 - The states' temperatures and yields, and the turning points. These are compared with Thiele's and Wheeler's formulas, Frank-Kamenetskii's ignition limits, a stirred tank's closed form, and two separate solvers. One has a single reaction and no film, and also checks three reactions that act as one (src/shooting.tests). The other has a film and all three reactions, and checks the example's hot states and a mean yield across its ignition (src/relaxation.tests). Neither covers reactions with different activation energies in a pellet that has several states even with its surface temperature fixed.
@@ -106,6 +110,8 @@ Only tested:
 - That no state between the computed ones is hotter than the reported peak, on generated studies and on pellets whose peak has a maximum between two steps.
 - That the curve doesn't turn beyond either of its ends, on generated studies that are followed further both ways.
 - Activation energies at or near 0, which are compared with the second solver, and the decimals of a depth.
-- Reading the command line and the study, the messages for errors, and the number that each outcome exits with.
+- The rest of the reports: the figures and names in each row, which temperatures `trace` lists, the tables of cases and of turning points, the count of rejecting cases, the loops' lines, the line on what would be chosen without the upsets, and all of the CSV.
+- Reading the command line and the study. That includes turning a placement's text into numbers, which upsets are refused, and that `--case` reaches each command.
+- The messages for errors, and the number that each outcome exits with.
 
 Checked on every run: the ranges of the study's numbers, the convergence of each state, and that every state and mean yield is a finite number. So is the agreement of the two meshes, but only at the eleven temperatures and on the gas temperatures where the curve or a loop turns. Other states, such as those outside the range in the CSV, may be less accurate.
