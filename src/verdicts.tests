@@ -1,7 +1,7 @@
 // The example operates from 470 K to 520 K, and overheats above 700 K.
 import ./relaxation { Reference, Solution }
 import ./samples { is_within, oxidation, placement_of, reaction, sketch, textbook }
-import ./studies { Film, Shape }
+import ./studies { Film, Reaction, Shape }
 
 test "a state may reach the limit, but not pass it, anywhere in the range" {
   gas_k = each(470.0, 500.0, 520.0)
@@ -169,4 +169,56 @@ test "no state of a safe placement overheats, anywhere in the range" (trial: Tri
   // On its way from cold to hot, the curve comes forward once more than it goes back.
   expect found.size == 2 * found.count(state => state.course == :backward) + 1
   expect found.all(state => 0.0 < state.yield <= state.consumption * (1.0 + 1e-9))
+}
+
+// A reaction that absorbs heat: none, less than a float can show, or up to 75 K of it.
+data Absorber { speed: Dial, is_steady: Bool, cooling: Dial }
+
+fn Absorber.reaction(self) -> Reaction {
+  prater = if @cooling == 10 { 0.0 } else { -0.15 * 0.01.powi(@cooling) }
+  reaction(0.002 * 4.0.powi(@speed), if @is_steady { 0.0 } else { 20.0 }, prater)
+}
+
+test "a pellet that only absorbs heat is never hotter than its gas, or rejected at its limit" (
+  trial: Trial,
+  main: Absorber,
+  side: Absorber?,
+  decay: Absorber?,
+  width_k: u8,
+) {
+  set_time_limit(120s)
+  var study = trial.study()
+  study.reactions.main = main.reaction()
+  study.reactions.side = side.map(absorber => absorber.reaction())
+  study.reactions.decay = decay.map(absorber => absorber.reaction())
+  study.film = trial.film_insulation.map(dial => {
+    Film { mass_transfer_m_per_s: 0.02, heat_transfer_w_per_m2_k: 200.0 / F64(10 + dial) }
+  })
+
+  study.gas.high_temperature_k = 400.0 + F64(width_k)
+  study.pellet.max_temperature_k = study.gas.high_temperature_k
+  curve = curves.trace_curve(study, placement_of(trial.portions()))
+  for state in curve.states {
+    expect state.peak_k <= state.gas_k
+    if study.film is none { expect state.surface_k == state.gas_k }
+  }
+
+  verdict = judge(curve, study)
+  expect not verdict.is_rejected
+  if study.film is none { expect verdict.margin_k == 0.0 }
+}
+
+// This is the other side of the limit. The least of these heats is worth under 1e-9 K.
+test "a pellet that releases any heat is rejected in gas at its limit" (
+  trial: Trial,
+  smallness: Dial,
+  width_k: u8,
+) {
+  set_time_limit(120s)
+  var study = trial.study()
+  main = reaction(1.0 + F64(trial.speed), 2.0, 0.1.powi(2 + smallness))
+  study.reactions = studies.Reactions { reference_temperature_k: 500.0, main }
+  study.gas.high_temperature_k = 400.0 + F64(width_k)
+  study.pellet.max_temperature_k = study.gas.high_temperature_k
+  expect judge(curves.trace_curve(study, placement_of(trial.portions())), study).is_rejected
 }
