@@ -15,10 +15,11 @@
 9. A case's figures are those of a study with its values written in, whatever other upsets there are.
 10. A placement in percentages gets the same figures, verdict and exit code as the portions that its report shows.
 11. Taking percentages doesn't change whether a placement in portions is accepted, or its report.
+12. A pellet that only absorbs heat is never rejected in gas that's no hotter than its limit.
 
 ## Other rules
 - A loop is refined until it meets the usual margins, however long that takes.
-- A peak exactly at the limit doesn't overheat. Verdicts use unrounded temperatures.
+- A peak exactly at the limit doesn't overheat, and its margin is 0.0. Verdicts use unrounded temperatures, and the limit has no allowance.
 - States whose peaks differ only by rounding, as when several use up all the reactant, may be listed in any order.
 - Unstable states count, both for rejection and for the low and high yields.
 - Portions that don't divide evenly over a band go to its outer layers.

@@ -108,6 +108,7 @@ Only tested:
 - That loops are found, followed once round and counted among the states, and that they leave a placement untraced if they can't be. On generated pellets with one reaction, a heavy shell and a light core, the states are compared with all those of a third solver, which follows no curve (src/inward_shooting.tests). No separate solver checks loops with several reactions.
 - That asking `states` about a temperature in the range changes neither the curve nor its loops, on generated studies.
 - That no state between the computed ones is hotter than the reported peak, on generated studies and on pellets whose peak has a maximum between two steps.
+- That a pellet that only absorbs heat is never hotter than its gas, so that it's safe in gas at exactly its limit, and that one that releases a little is rejected there. Both are on generated studies.
 - That the curve doesn't turn beyond either of its ends, on generated studies that are followed further both ways.
 - Activation energies at or near 0, which are compared with the second solver, and the decimals of a depth.
 - The rest of the reports: the figures and names in each row, which temperatures `trace` lists, the tables of cases and of turning points, the count of rejecting cases, the loops' lines, the line on what would be chosen without the upsets, and all of the CSV.

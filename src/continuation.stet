@@ -277,9 +277,8 @@ fn crossings(
   (near_k, far_k) = (near.point.profile.gas_k, far.point.profile.gas_k)
   marks.filter(mark => min(near_k, far_k) < mark < max(near_k, far_k)).map(mark => {
     stop = locate(model, from, near, far, point => point.profile.gas_k - mark)
-    var waypoint = stop.point.waypoint()
-    waypoint.profile.gas_k = mark
-    (stop.distance, waypoint)
+    profile = stop.point.profile.shifted_to(mark)
+    (stop.distance, Waypoint { profile, course: stop.point.course() })
   })
 }
 
