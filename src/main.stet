@@ -154,6 +154,13 @@ fn run(command: Command) -> Exit {
 }
 
 fn main() -> u8 {
+  // Unless it exits with 101, all that it printed was written. Printing only fills a buffer.
+  claim if result != 101 {
+    after Console.print(_) returned _ { Stdout.flush returned :done }
+  }
+
+  claim never uses Stdout except [Console.print, Stdout.flush, cli.read, cli.report]
+
   command = cli.read<Command>("pellet") catch e { return cli.report(e) }
   exit = run(command) catch e {
     reason: Exit = if e is UntracedCase(_) { :untraced } else { :invalid }
