@@ -16,6 +16,7 @@
 10. A placement in percentages gets the same figures, verdict and exit code as the portions that its report shows.
 11. Taking percentages doesn't change whether a placement in portions is accepted, or its report.
 12. A pellet that only absorbs heat is never rejected in gas that's no hotter than its limit.
+13. Exit code 0 or 1 means that my whole report was written.
 
 ## Other rules
 - A loop is refined until it meets the usual margins, however long that takes.

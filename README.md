@@ -36,6 +36,9 @@ A state on a closed loop counts like any other, for the lists, the hottest state
 | 1 | `choose` found no safe placement, or `trace` rejected its one |
 | 2 | The command line or the study is wrong |
 | 3 | A curve, or a loop that was found, couldn't be traced in some case. `choose` still compares the others |
+| 101 | The output couldn't all be written, as on a full disk, whatever the verdict was. Standard error says so. A crash has this code too |
+
+If a pipe's reader has closed it, as `head` may, the command ends quietly with 141.
 
 ## Percentages
 
@@ -100,6 +103,7 @@ Proved, for every input:
 - **The worst case.** It's the one with the least margin, and a tie goes to the earlier one. That the reports print its name is only tested.
 - **The choice.** `choose` prints a row for each placement, which says "safe" only if that placement was traced in every case and rejected in none. If any placement is safe, it chooses a safe one, and no safe one has a greater low yield in the normal case. Working out the yields and breaking ties are only tested.
 - **A curve that can't be followed.** A placement is only judged if its connected curve was followed past the top of the operating range, in every case. Otherwise `trace` and `states` print no report, and `choose` leaves it out of the choice.
+- **The output.** A command only exits with 0, 1 or 3 after the system has accepted all of its report. What it does otherwise is only tested, as is lost output from `--help`.
 
 With `--case`, these rules cover that case alone, and it stands in for the normal one.
 

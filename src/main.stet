@@ -37,11 +37,13 @@ ChooseOptions is cli.Cli { case as "--case NAME" }
 TraceOptions is cli.Cli { case as "--case NAME" }
 StatesOptions is cli.Cli { at as "--at KELVIN", case as "--case NAME" }
 
-table Exit | code: u8 {
-  success  | 0
-  rejected | 1
-  invalid  | 2
-  untraced | 3
+table Exit    | code: u8 {
+  success     | 0
+  rejected    | 1
+  invalid     | 2
+  untraced    | 3
+  lost_output | 101
+  closed_pipe | 141
 }
 
 data InvalidStudy { file: Text, cause: LogLine }
@@ -154,8 +156,8 @@ fn run(command: Command) -> Exit {
 }
 
 fn main() -> u8 {
-  // Unless it exits with 101, all that it printed was written. Printing only fills a buffer.
-  claim if result != 101 {
+  // Printing only fills a buffer. All of it was written, unless the exit code says that it wasn't.
+  claim if result is not 101 | 141 {
     after Console.print(_) returned _ { Stdout.flush returned :done }
   }
 
@@ -167,5 +169,12 @@ fn main() -> u8 {
     return io.report(reason.code, "pellet: {e}")
   }
 
-  exit.code
+  // The runtime only reports lost output after an exit with 0, as for --help. These are its words,
+  // and its quiet end for a closed pipe.
+  match Stdout.flush() {
+    :done => exit.code
+    :failed(:closed) => Exit.closed_pipe.code
+    :failed(_) =>
+      io.report(Exit.lost_output.code, "The program couldn't write its standard output.")
+  }
 }

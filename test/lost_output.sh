@@ -33,6 +33,7 @@ to_closed_pipe() {
   mkfifo pipe
   (exec 3<> pipe 4> pipe 3<&-; exec "$PROGRAM" "$@" >&4)
 }
+to_closed_pipe_with_no_signal() { (trap '' PIPE; to_closed_pipe "$@"); }
 
 # Runs a command, and checks its exit code and all that it says on standard error.
 expect_end() {
@@ -55,6 +56,7 @@ expect_loss_reported() {
   expect_end "$usual_code" '' to_file "$@"
   expect_end 101 "$lost" to_full_device "$@"
   expect_end 141 '' to_closed_pipe "$@"
+  expect_end 141 '' to_closed_pipe_with_no_signal "$@"
 }
 
 expect_loss_reported 0 --help
