@@ -972,3 +972,79 @@ test "the limit has no allowance, so a pellet that's 0.00006 K over is rejected"
     expect run_command("choose study.json 6,6,0,0,0,0") == CommandResult { exit_code: 1, stdout }
   })
 }
+
+// Its reaction never slows as it cools. Using up the reactant takes 0.4 K for each kJ/mol.
+fn chilling_study(heat: F64, rate: F64 = 3.0) -> Study {
+  var study = bare_study(heat)
+  study.gas.reactant_mol_per_m3 = 40.0
+  study.reactions.main.rate_per_portion_per_s = rate
+  study.reactions.main.activation_kj_per_mol = 0.0
+  study
+}
+
+const below_zero = "part of the pellet would be below absolute zero"
+
+test "a pellet whose inside is below 0 K is untraced, and has no report" with scenarios {
+  (command, option) =
+    each(("trace", ""), ("trace", " --csv"), ("states", " --at 500"), ("states", " --at 900"))
+  with_tool(() => {
+    write_file("study.json", json.encode(chilling_study(heat: -2000.0)))
+    expect run_command("{command} study.json 2,2,2,2,2,2{option}")
+      == CommandResult { exit_code: 3, stderr: "pellet: {below_zero}\n" }
+  })
+}
+
+test "choose leaves out a placement whose inside is below 0 K" with scenarios {
+  with_tool(() => {
+    write_file("study.json", json.encode(chilling_study(heat: -2000.0, rate: 0.2)))
+    stdout = """
+      Compared 2 placements of 12 portions in gas from 470 K to 520 K.
+      The pellet overheats above 700 K.
+
+      placement    depth mm     verdict   low yield  high yield  peak K  ignition K  extinction K
+      2,2,2,2,2,2  0.000-3.000  untraced
+      6,6,0,0,0,0  0.000-0.379  safe          83.76       83.76   520.0           -             -
+
+      Yield is the product that leaves, in mol per m³ of pellet per second.
+      Low and high yield take the least and the most productive state at each gas temperature,
+      averaged over the operating range.
+
+      Placement 2,2,2,2,2,2 is left out of the choice: {below_zero}.
+
+      Chosen: 6,6,0,0,0,0, with its metal 0.000-0.379 mm below the surface.
+      It has the greatest low yield of the safe placements.
+
+      """
+    expect run_command("choose study.json 2,2,2,2,2,2 6,6,0,0,0,0")
+      == CommandResult { exit_code: 3, stdout }
+  })
+}
+
+// This pellet's center is 480 K below its gas.
+test "gas that's too cold only counts if states asks for it, or an upset has it" with scenarios {
+  with_tool(() => {
+    var study = chilling_study(heat: -1200.0)
+    study.gas.low_temperature_k = 490.0
+    write_file("study.json", json.encode(study))
+    stdout = """
+      Placement 2,2,2,2,2,2: found 1 steady state in gas at 490 K.
+
+      gas K  surface K  peak K  yield  selectivity
+      490.0      490.0   490.0  312.5       100.0%
+
+      Yield is the product that leaves, in mol per m³ of pellet per second.
+
+      """
+    expect run_command("states study.json 2,2,2,2,2,2 --at 490") == CommandResult { stdout }
+    expect run_command("states study.json 2,2,2,2,2,2 --at 470")
+      == CommandResult { exit_code: 3, stderr: "pellet: {below_zero}\n" }
+
+    study.upsets = [studies.Upset { name: "cold-inlet", low_temperature_k: 470.0 }]
+    write_file("study.json", json.encode(study))
+    reason = "in case cold-inlet, {below_zero}"
+    expect run_command("trace study.json 2,2,2,2,2,2")
+      == CommandResult { exit_code: 3, stderr: "pellet: {reason}\n" }
+    expect run_command("choose study.json 2,2,2,2,2,2").stdout.contains("the choice: {reason}.\n")
+    expect run_command("trace study.json 2,2,2,2,2,2 --case normal").exit_code == 0
+  })
+}
