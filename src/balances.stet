@@ -234,6 +234,7 @@ pub fn Model.summarize(self, profile: Profile, course: Course) -> State {
     gas_k: profile.gas_k,
     surface_k: profile.nodes[surface][temperature],
     peak_k: profile.peak_k(),
+    coldest_k: profile.coldest_k(),
     consumption: used * mol_per_m3_s,
     yield: leaving * mol_per_m3_s,
   }

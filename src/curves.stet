@@ -64,6 +64,17 @@ pub fn trace_curve(study: Study, placement: Placement, also_at_k: Positive? = no
       and passes(result.states, asked_k)
   }
 
+  // A curve that was followed is refused just if part of the pellet is below absolute zero, in the
+  // operating range or at the temperature that's asked about.
+  claim {
+    survey = Survey(study, placement, also_at_k else study.gas.high_temperature_k)
+    if survey.trace() returns found {
+      succeeds == every state in found.states {
+        if study.gas.operates_at(state.gas_k) or state.gas_k == also_at_k { state.coldest_k >= 0.0 }
+      }
+    }
+  }
+
   Survey(study, placement, also_at_k else study.gas.high_temperature_k).trace()
 }
 

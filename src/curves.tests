@@ -188,6 +188,43 @@ test "a steady reaction that would cool the whole pellet below 0 K has no curve"
   expect trace_curve(study.reaching(4.0), placement) fails Untraceable.stalled(_)
 }
 
+// With a steady rate, Thiele's formula gives the reactant that's left at the center, and Prater's
+// says how cold that makes it. The heat leaves it to one side of 0 K by 0.3% of the cooling, which
+// is the margin that the meshes keep for a yield.
+test "a pellet is refused just when its center is below 0 K, by Thiele's and Prater's formulas" (
+  is_slab: Bool,
+  speed: Dial,
+  warmth: u8,
+  is_below: Bool,
+) {
+  thiele = 0.5 * 3.0.powi(speed)
+  left = if is_slab { 1.0 / thiele.cosh() } else { thiele / thiele.sinh() }
+  gas_k = 300.0 + F64(warmth)
+  center_k = gas_k * if is_below { -3e-3 } else { 3e-3 }
+  main = reaction(thiele, 0.0, (center_k - gas_k) / (1.0 - left) / 500.0)
+  var study = textbook(if is_slab { :slab } else { :sphere }, main)
+
+  // That gas is either the cold end of the range, or outside it and asked about.
+  (low_k, asked_k) = each<(F64, Positive?)>((gas_k, none), (600.0, Positive.of(gas_k)))
+  study.gas = Gas { ..study.gas, low_temperature_k: low_k, high_temperature_k: 700.0 }
+  if is_below {
+    expect trace_curve(study, placement_of([1]), asked_k) fails _
+  } else {
+    [state] = trace_curve(study, placement_of([1]), asked_k).states_at(gas_k)
+      else panic("expected one state")
+    expect state.coldest_k.is_near(center_k, 3e-3 * gas_k)
+  }
+}
+
+// The decay slows as it cools, so the curve has to begin in far colder gas than the range's.
+test "a state that's below 0 K in other gas doesn't count" {
+  var study = textbook(:slab, reaction(3.0, 0.0, -1.0))
+  study.reactions.decay = reaction(10.0, 20.0, 0.01)
+  curve = trace_curve(study, placement_of([1]))
+  expect curve.states.any(state => state.gas_k > 0.0 and state.coldest_k < 0.0)
+  expect curve.states_at(500.0).size == 1
+}
+
 type Base = Int where 0 <= it <= 3
 
 // A little metal deep below a heavy shell, which is where closed loops are common.
@@ -333,6 +370,7 @@ fn Sighting.on_fine_mesh(self) -> State {
     gas_k,
     surface_k: gas_k,
     peak_k: [700.0, 1200.0, 1200.1][@peak],
+    coldest_k: gas_k,
     consumption: 10.0,
     yield: F64(1 + @yield),
   }

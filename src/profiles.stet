@@ -54,6 +54,12 @@ pub fn Profile.hottest_node(self) -> Int {
 // Layers without metal release no heat, so they're never hotter than the nodes on both sides.
 pub fn Profile.peak_k(self) -> F64 { @nodes[@hottest_node()][temperature] }
 
+// Nor are they ever colder than both.
+pub fn Profile.coldest_k(self) -> F64 {
+  coldest = @nodes.min_by(node => node[temperature]) else panic("there's a node at the surface")
+  coldest[temperature]
+}
+
 test "a broken profile doesn't pass for a small one" {
   nodes: List<Vector> = [[1.0; 3], [F64.nan(); 3], [2.0; 3]]
   expect Profile { gas_k: 0.0, nodes }.largest(temperature).is_nan()

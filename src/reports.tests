@@ -3,7 +3,8 @@ import ./samples { oxidation, placement_of }
 import ./states { Course }
 
 fn state(course: Course, gas_k: F64, peak_k: F64, yield: F64) -> State {
-  State { course, gas_k, surface_k: peak_k - 1.0, peak_k, consumption: 10.0, yield }
+  surface_k = peak_k - 1.0
+  State { course, gas_k, surface_k, peak_k, coldest_k: surface_k, consumption: 10.0, yield }
 }
 
 // At 500 K the curve passes the hottest state second, and two others have the same peak.

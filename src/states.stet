@@ -13,6 +13,7 @@ pub data State {
   gas_k: F64,
   surface_k: F64,
   peak_k: F64,
+  coldest_k: F64,
   consumption: F64,          // The reactant that's used, in mol per m³ of pellet per second.
   yield: F64,                // The product that leaves the pellet, in the same units.
   loop_number: Int? = none,  // Which closed loop it's on, if it isn't on the connected curve.
@@ -24,6 +25,7 @@ pub fn State.is_finite(self) -> Bool {
   @gas_k.is_finite()
     and @surface_k.is_finite()
     and @peak_k.is_finite()
+    and @coldest_k.is_finite()
     and @consumption.is_finite()
     and @yield.is_finite()
 }

@@ -23,6 +23,11 @@ pub spec fn is_in_range(state: State, study: Study) -> Bool {
 
 // Unstable states count too, as the specification asks.
 pub fn judge(curve: Curve, study: Study) -> Verdict {
+  // A pellet that can't exist gets no verdict, so it's never called safe.
+  proved require every state in curve.states {
+    if is_in_range(state, study) { state.coldest_k >= 0.0 }
+  }
+
   claim if succeeds {
     result.is_rejected == any state in curve.states {
       is_in_range(state, study) and state.peak_k > study.pellet.max_temperature_k
