@@ -17,6 +17,7 @@
 11. Taking percentages doesn't change whether a placement in portions is accepted, or its report.
 12. A pellet that only absorbs heat is never rejected in gas that's no hotter than its limit.
 13. Exit code 0 or 1 means that my whole report was written.
+14. No placement is called safe if a state found in my range is partly below absolute zero.
 
 ## Other rules
 - A loop is refined until it meets the usual margins, however long that takes.
@@ -30,7 +31,8 @@
 - The curve's turning points are reported even outside the operating range, but not an ignition in gas below 0.1 K, or the extinction or "never" that follows it along the curve. The CSV doesn't mark those either. Each one where the gas stops getting hotter is called an ignition, and each of the others an extinction, even between two unstable branches.
 - If a hot state survives any cooling, its extinction is shown as "never". The CSV then has a gap, where the curve passes through gas below 0 K.
 - An activation energy counts as 0 if it changes the rate by under 0.03% from the coldest temperature that's given upward, and could only ignite below 0.1 K. For gas from 470 K, that's up to about 0.001 kJ/mol.
-- Such a rate never slows. If it absorbs enough heat to take the whole pellet below 0 K, the placement is untraced. If it takes only the inside there, nothing says so.
+- Such a rate never slows, so it can absorb enough heat to take a pellet below 0 K. If that's the whole pellet, the reason given may be that the curve couldn't be followed.
+- `states` is untraced if a state in the operating range is partly below 0 K, whatever temperature it's asked for. The CSV may have rows for such states in other gas, and doesn't mark them.
 - Loops are listed by the coldest gas that they reach. One that survives any cooling is said to begin at 0.0 K, and doesn't count for "never". In the CSV, a loop begins in its hottest gas, and that state isn't repeated at its end.
 - A loop that's on the very edge of vanishing, or of joining the curve, may be on one mesh and not the next. That placement is untraced.
 - A placement is untraced if any temperature or rate on its curve is too large to represent, even outside the operating range.

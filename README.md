@@ -30,12 +30,14 @@ Yield is the product that leaves, in mol per m³ of pellet per second. Low and h
 
 A state on a closed loop counts like any other, for the lists, the hottest state, the verdict and both yields. Its remarks end with `loop`, which is also its course in the CSV, where each loop follows the curve. Ignition and extinction are those of the connected curve, and after them `trace` says what gas each loop lies in.
 
+A reaction that absorbs heat, at a rate that doesn't depend on temperature, can cool a pellet below 0 K on paper. If any part of it is that cold in a state found in the operating range, or at the temperature that `states` is asked for, the placement gets no verdict. States in other gas don't count for this.
+
 | Exit code | Meaning |
 |-|-|
 | 0 | Done |
 | 1 | `choose` found no safe placement, or `trace` rejected its one |
 | 2 | The command line or the study is wrong |
-| 3 | A curve, or a loop that was found, couldn't be traced in some case. `choose` still compares the others |
+| 3 | The placement is *untraced* in some case: a curve, or a loop that was found, couldn't be followed, or part of the pellet would be below absolute zero. `choose` still compares the others |
 | 101 | The output couldn't all be written, as on a full disk, whatever the verdict was. Standard error says so. A crash has this code too |
 
 If a pipe's reader has closed it, as `head` may, the command ends quietly with 141.
@@ -103,6 +105,7 @@ Proved, for every input:
 - **The worst case.** It's the one with the least margin, and a tie goes to the earlier one. That the reports print its name is only tested.
 - **The choice.** `choose` prints a row for each placement, which says "safe" only if that placement was traced in every case and rejected in none. If any placement is safe, it chooses a safe one, and no safe one has a greater low yield in the normal case. Working out the yields and breaking ties are only tested.
 - **A curve that can't be followed.** A placement is only judged if its connected curve was followed past the top of the operating range, in every case. Otherwise `trace` and `states` print no report, and `choose` leaves it out of the choice.
+- **Absolute zero.** A curve that was followed is refused exactly when a state found in the operating range, or at the temperature that `states` is asked for, has its coldest temperature below 0 K. That placement is untraced in the same way, so it's never called safe. Working out a state's coldest temperature is only tested.
 - **The output.** A command only exits with 0, 1 or 3 after the system has accepted all of its report. What it does otherwise is only tested, as is lost output from `--help`.
 
 With `--case`, these rules cover that case alone, and it stands in for the normal one.
@@ -113,6 +116,7 @@ Only tested:
 - That asking `states` about a temperature in the range changes neither the curve nor its loops, on generated studies.
 - That no state between the computed ones is hotter than the reported peak, on generated studies and on pellets whose peak has a maximum between two steps.
 - That a pellet that only absorbs heat is never hotter than its gas, so that it's safe in gas at exactly its limit, and that one that releases a little is rejected there. Both are on generated studies.
+- A pellet's coldest temperature, against Thiele's and Prater's formulas for one reaction and no film, to 0.3% of the cooling. The meshes aren't compared on it, so a pellet that's about that close to 0 K may fall on either side.
 - That the curve doesn't turn beyond either of its ends, on generated studies that are followed further both ways.
 - Activation energies at or near 0, which are compared with the second solver, and the decimals of a depth.
 - The rest of the reports: the figures and names in each row, which temperatures `trace` lists, the tables of cases and of turning points, the count of rejecting cases, the loops' lines, the line on what would be chosen without the upsets, and all of the CSV.

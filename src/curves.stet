@@ -21,7 +21,12 @@ pub fn Curve.new(take found: List<State>) -> Curve {
   Curve { states: found }
 }
 
-pub type Untraceable = stalled(gas_k: F64) | lost_loop(gas_k: F64) | unresolved | overflow
+pub type Untraceable =
+  | stalled(gas_k: F64)
+  | lost_loop(gas_k: F64)
+  | unresolved
+  | overflow
+  | below_absolute_zero
 
 pub Untraceable is Shown {
   fn text(self) -> LogLine {
@@ -30,6 +35,7 @@ pub Untraceable is Shown {
       :lost_loop(gas_k) => "a closed loop couldn't be followed beyond gas at {gas_k.round_to(1)} K"
       :unresolved => "the results were still changing on the finest mesh"
       :overflow => "the study's numbers are too extreme to compute with"
+      :below_absolute_zero => "part of the pellet would be below absolute zero"
     }
   }
 }
@@ -49,6 +55,14 @@ spec fn passes(found: [State], gas_k: F64) -> Bool {
   any state in found { state.gas_k > gas_k and state.loop_number is none }
 }
 
+spec fn is_never_below_zero(found: [State], gas: Gas, also_at_k: Positive?) -> Bool {
+  every state in found {
+    if gas.low_temperature_k <= state.gas_k <= gas.high_temperature_k or state.gas_k == also_at_k {
+      state.coldest_k >= 0.0
+    }
+  }
+}
+
 // The connected curve, and the closed loops that a search at `sample_temperatures` finds. They have
 // exact states at those temperatures, and at `also_at_k`. Within the operating range, that affects
 // neither the meshes nor the search, so asking about one temperature can't change what's found.
@@ -66,16 +80,22 @@ pub fn trace_curve(study: Study, placement: Placement, also_at_k: Positive? = no
 
   // A curve that was followed is refused just if part of the pellet is below absolute zero, in the
   // operating range or at the temperature that's asked about.
+  claim if succeeds { is_never_below_zero(result.states, study.gas, also_at_k) }
   claim {
     survey = Survey(study, placement, also_at_k else study.gas.high_temperature_k)
     if survey.trace() returns found {
-      succeeds == every state in found.states {
-        if study.gas.operates_at(state.gas_k) or state.gas_k == also_at_k { state.coldest_k >= 0.0 }
-      }
+      succeeds == is_never_below_zero(found.states, study.gas, also_at_k)
     }
   }
 
-  Survey(study, placement, also_at_k else study.gas.high_temperature_k).trace()
+  asked_k = also_at_k else study.gas.high_temperature_k
+  curve = Survey(study, placement, asked_k).trace()
+  for state in curve.states {
+    counts = study.gas.operates_at(state.gas_k) or state.gas_k == asked_k
+    if counts and state.coldest_k < 0.0 { fail Untraceable.below_absolute_zero }
+  }
+
+  curve
 }
 
 // What to trace. The study's range reaches to any temperature that's asked about. Two meshes have

@@ -208,7 +208,7 @@ test "a pellet is refused just when its center is below 0 K, by Thiele's and Pra
   (low_k, asked_k) = each<(F64, Positive?)>((gas_k, none), (600.0, Positive.of(gas_k)))
   study.gas = Gas { ..study.gas, low_temperature_k: low_k, high_temperature_k: 700.0 }
   if is_below {
-    expect trace_curve(study, placement_of([1]), asked_k) fails _
+    expect trace_curve(study, placement_of([1]), asked_k) fails Untraceable.below_absolute_zero
   } else {
     [state] = trace_curve(study, placement_of([1]), asked_k).states_at(gas_k)
       else panic("expected one state")

@@ -69,6 +69,14 @@ pub fn is_within(actual: F64, expected: F64, fraction: F64) -> Bool {
 // A curve drawn by hand, from each state's gas temperature, peak temperature and yield.
 pub fn sketch(points: [(F64, F64, F64)]) -> Curve {
   Curve(points.map(((gas_k, peak_k, yield)) => {
-    State { course: :forward, gas_k, surface_k: gas_k, peak_k, coldest_k: gas_k, consumption: yield, yield }
+    State {
+      course: :forward,
+      gas_k,
+      surface_k: gas_k,
+      peak_k,
+      coldest_k: gas_k,
+      consumption: yield,
+      yield,
+    }
   }))
 }
