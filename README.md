@@ -86,14 +86,24 @@ The balances of matter and heat are solved on finite volumes (src/mesh.stet, src
 
 No slow change of the gas leads to a closed loop, though a hot start may. So at each of those eleven temperatures, and at one outside the range that `states` is asked for, the search holds the gas still and turns up a heater in the deepest metal, until the heater alone would warm the center as much as the reactions ever could (src/loops.stet). Each new state that it passes with the heater just off is on a loop, which is followed all the way round and refined to the same margins.
 
-- **The search doesn't find every loop,** and "safe" says nothing about one that it misses. It misses a loop that lies wholly between two of the eleven temperatures, so a narrower range is searched more closely. It also misses one that heating the deepest metal doesn't lead to, as when that lights a heavier layer first, or where the heating can't be followed in 1,000 steps. Of 3,200 studies drawn to provoke loops, with one reaction, it found some in about 600. In 5, a separate solver found states at those temperatures that the search had missed.
+- **The search doesn't find every loop,** and "safe" says nothing about one that it misses. It misses a loop that lies wholly between two of the eleven temperatures. It also misses one that heating the deepest metal doesn't lead to, as when that lights a heavier layer first, or where the heating can't be followed in 1,000 steps. Of 3,200 studies drawn to provoke loops, with one reaction, it found some in about 600. In 5, a separate solver found states at those temperatures that the search had missed.
+- **Widening a range can turn "rejected" into "safe",** since it spreads the eleven temperatures out. In examples/closed_loop.json with a conductivity of 0.52, `100,0,1` is rejected for gas from 620 to 670 K, where a loop reaches 1037.1 K. For 470 to 670 K that loop is missed, and the placement is called safe, and chosen over `101,0,0`. So cover a wide range with upsets too, as each gets its own search. These four reject that placement:
+
+      "upsets": [
+        { "name": "from-470", "low_temperature_k": 470, "high_temperature_k": 520 },
+        { "name": "from-520", "low_temperature_k": 520, "high_temperature_k": 570 },
+        { "name": "from-570", "low_temperature_k": 570, "high_temperature_k": 620 },
+        { "name": "from-620", "low_temperature_k": 620, "high_temperature_k": 670 }
+      ]
+
+- **Narrowing a range can lose a loop too.** The heater may only lead to a loop from gas that the narrower range leaves out, even though the loop reaches into that range. In one study, a loop's states at 700 K are listed for a range of 560 to 740 K, and missed for 640 to 740 K. So keep the whole range as the study's own, and add the narrow ones beside it.
 - The search makes a run about one and a half times as long, and about three times with a loop to follow. A loop that needs much finer meshes than its curve takes longer: in those studies, about one in a hundred took over ten times as long, and the worst took fifty times, or 6 seconds.
 - A state is marked `unstable` where the curve or a loop runs backward. Other states aren't tested for stability or oscillation.
 - Most curves take under a second, apart from the search. Of 2,500 drawn studies with ordinary rates and heats, all were traced, and 5 took over 5 seconds. Of 2,000 that included very steep rates and rises of thousands of kelvin, 3 couldn't be traced, and 24 were stopped after 20 seconds.
 
 ## What's proved, and what's tested
 
-The proofs are about the states that the solver finds, so **"safe" means that no state that was found overheats.** That it finds the right states, or can trace a given study at all, is only tested. The proofs also start after the study and the placements have been read, and don't rule out a crash or a run that never ends.
+The proofs are about the states that the solver finds, so **"safe" means that no state that was found overheats.** Which loops are found depends on the range: widening it can turn "rejected" into "safe", and narrowing it can lose a loop too. [How it works](#how-it-works) shows how to cover a wide range with upsets. That the solver finds the right states, or can trace a given study at all, is only tested. The proofs also start after the study and the placements have been read, and don't rule out a crash or a run that never ends.
 
 Proved, for every input:
 - **The budget.** Every placement that's traced uses exactly the budget of portions, with no layer over its capacity. Spreading that metal over the solver's mesh is only tested.

@@ -502,6 +502,30 @@ test "an upset's own range is searched for loops" with scenarios {
   })
 }
 
+// README.md gives this as the remedy for a wide range.
+test "narrow upsets find a loop that their whole range's search misses" with scenarios {
+  set_time_limit(120s)
+  with_tool(() => {
+    wide = closed_loop_json.replace("0.45", "0.52").replace("620", "470").replace("660", "670")
+    write_file("study.json", wide)
+    expect run_command("choose study.json 101,0,0 100,0,1").stdout.contains("Chosen: 100,0,1,")
+
+    var study = studies.parse(wide)
+    study.upsets = [470.0, 520.0, 570.0, 620.0].map(low_k => {
+      studies.Upset {
+        name: "from-{low_k}",
+        low_temperature_k: low_k,
+        high_temperature_k: low_k + 50.0,
+      }
+    })
+
+    write_file("study.json", json.encode(study))
+    report = run_command("trace study.json 100,0,1").stdout
+    expect report.starts_with("Placement 100,0,1 is rejected in 1 of 5 cases.")
+    expect report.contains("Worst case: from-620") and report.contains("Hottest state: 1037.1 K")
+  })
+}
+
 test "a placement is untraced if any case is, even if another rejects it" with scenarios {
   with_tool(() => {
     add_upsets([rich_feed, typo])
