@@ -75,6 +75,8 @@ The *cases* are the study's own conditions, named `normal`, and then the upsets.
 
 **Conditions between the cases aren't checked,** and nor are two upsets at once. A placement that's safe with a rich feed and safe at low flow may overheat with both, or with a feed between the two that you gave. Give any such condition an upset of its own.
 
+**Less activity can be hotter, so a catalyst can overheat as it ages.** A weaker shell lets more reactant through to the metal below it. In examples/closed_loop.json with a main rate of 21, `100,0,1` is safe when fresh and at an `activity_factor` of 0.003, but reaches 1034.2 K at 0.3, against a limit of 800 K. So give upsets at several activities between fresh and spent, such as 0.3, 0.1, 0.03 and 0.01.
+
 - `choose` adds each placement's worst case and margin. The other figures are the normal case's, and so is the low yield that it chooses by. If the normal case alone would choose another placement, a last line gives that one.
 - `trace` gives the verdict over all the cases, a table of them, and the worst one's report. With `--csv` it prints every case's rows, with a last column, `case`.
 - `states` lists each case's states in turn.

@@ -526,6 +526,21 @@ test "narrow upsets find a loop that their whole range's search misses" with sce
   })
 }
 
+// README.md warns of this.
+test "a catalyst that's safe both fresh and spent can overheat in between" with scenarios {
+  set_time_limit(120s)
+  with_tool(() => {
+    upsets = [
+      `{"name": "aged", "activity_factor": 0.3}`,
+      `{"name": "spent", "activity_factor": 0.003}`,
+    ]
+    write_file("study.json", with_upsets(closed_loop_json.replace(": 0.7,", ": 21,"), upsets))
+    report = run_command("trace study.json 100,0,1").stdout
+    expect report.starts_with("Placement 100,0,1 is rejected in 1 of 3 cases.")
+    expect report.contains("Worst case: aged") and report.contains("Hottest state: 1034.2 K")
+  })
+}
+
 test "a placement is untraced if any case is, even if another rejects it" with scenarios {
   with_tool(() => {
     add_upsets([rich_feed, typo])
