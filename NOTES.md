@@ -1,7 +1,7 @@
 # Notes
 
 ## Open questions
-- **What should happen when percentages round to the wrong total?** Rounding each layer to the nearest portion can break rule 1, even though the percentages add up to 100. With 12 portions, `0%,12.5%,37.5%,50%,0%,0%` rounds to `0,2,5,6,0,0`, which is 13. For now such a placement is refused with exit code 2, and the message shows what it rounds to. This is common: with 12 portions, it happens to about a quarter of random placements that have metal in three layers, and nearly half of those with six. The other way is to add or drop portions in the layers that were nearest to a half. That would accept it, but the program would be picking the layer, and one portion can change a verdict.
+None.
 
 ## Rules that must always hold
 1. Every placement uses exactly my number of metal portions.

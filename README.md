@@ -48,6 +48,7 @@ Any placement may be written as each layer's percentage of the metal, from the s
 
 - **A small percentage may round to no metal at all.** With 12 portions, 4.16% or less does. The verdict is on the portions that the report shows, and a little metal can decide it: in examples/closed_loop.json, `101,0,0` is safe and `100,0,1` overheats.
 - **Percentages that round to more or less than the budget are refused,** even though they add up to 100. With 12 portions, `0%,12.5%,37.5%,50%,0%,0%` rounds to `0,2,5,6,0,0`, which is 13. The message shows those portions, so that you can choose which layer to change.
+- **A finer budget helps once the percentages come out in whole portions.** Scale the rates per portion and `max_per_layer` to match, so that it's still the same metal. In examples/oxidation.json, make it 24 portions, halve each `rate_per_portion_per_s` and double `max_per_layer` to 12. Those percentages are then exactly `0,3,9,12,0,0`. A budget that's finer but still has to round may be refused again.
 
 ## The study
 

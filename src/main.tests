@@ -821,6 +821,21 @@ test "percentages are of the study's own budget" with scenarios {
   })
 }
 
+test "a finer budget takes percentages that a coarser one refuses" with scenarios {
+  with_tool(() => {
+    command = "trace study.json 0%,12.5%,37.5%,50%,0%,0%"
+    expect run_command(command).exit_code == 2
+
+    finer = oxidation_json
+      .replace(`"portions": 12`, `"portions": 24`)
+      .replace(`"max_per_layer": 6`, `"max_per_layer": 12`)
+      .replace("0.03,", "0.015,")
+      .replace("0.00002,", "0.00001,")
+    write_file("study.json", finer)
+    expect run_command(command).stdout.starts_with("Placement 0,3,9,12,0,0 is safe ")
+  })
+}
+
 test "one percent in the core is enough to overheat on a loop" with scenarios {
   with_tool(() => {
     write_file("study.json", closed_loop_json)
