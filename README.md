@@ -99,7 +99,7 @@ No slow change of the gas leads to a closed loop, though a hot start may. So at 
         { "name": "from-620", "low_temperature_k": 620, "high_temperature_k": 670 }
       ]
 
-- **Narrowing a range can lose a loop too.** The heater may only lead to a loop from gas that the narrower range leaves out, even though the loop reaches into that range. In one study, a loop's states at 700 K are listed for a range of 560 to 740 K, and missed for 640 to 740 K. So keep the whole range as the study's own, and add the narrow ones beside it.
+- **Narrowing a range can lose a loop too.** The heater may lead to a loop at only some of the temperatures where it lies, and the narrower range's eleven may not include one of those. In one study, a loop's states at 700 K are listed for a range of 560 to 740 K, and missed for 640 to 740 K. So keep the whole range as the study's own, and add the narrow ones beside it.
 - The search makes a run about one and a half times as long, and about three times with a loop to follow. A loop that needs much finer meshes than its curve takes longer: in those studies, about one in a hundred took over ten times as long, and the worst took fifty times, or 6 seconds.
 - A state is marked `unstable` where the curve or a loop runs backward. Other states aren't tested for stability or oscillation.
 - Most curves take under a second, apart from the search. Of 2,500 drawn studies with ordinary rates and heats, all were traced, and 5 took over 5 seconds. Of 2,000 that included very steep rates and rises of thousands of kelvin, 3 couldn't be traced, and 24 were stopped after 20 seconds.
