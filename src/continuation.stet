@@ -35,23 +35,31 @@ data Point { profile: Profile, tangent: Profile }
 // A point within a step. Its distance is measured along the tangent at the step's start.
 data Stop { distance: F64, point: Point }
 
-// A steady state in full.
-data Waypoint { profile: Profile, course: Course }
+// A steady state in full, and the gas that it's reported in. At a mark that's the mark itself,
+// which the profile's own gas only comes very near to.
+data Waypoint { profile: Profile, course: Course, gas_k: F64 }
+
+fn Waypoint.state(self, model: Model) -> State {
+  model.summarize(@profile, @course).shifted_to(@gas_k)
+}
+
+// The profile, as a place for a search in exactly that gas to start from.
+fn Waypoint.seed(self) -> Profile { Profile { ..@profile, gas_k: @gas_k } }
 
 // The states in the order that they were passed. Those at the marks are also kept in full.
 pub data Trail { states: List<State> = [], marked: List<Profile> = [] }
 
-fn Trail.extend(edit self, model: Model, take passed: List<Waypoint>, marks: [F64]) {
+fn Trail.extend(edit self, model: Model, passed: [Waypoint], marks: [F64]) {
   // No state that was passed is dropped.
-  claim every waypoint in old passed {
+  claim every waypoint in passed {
     any state in @states {
-      identical(state.gas_k, waypoint.profile.gas_k) and state.loop_number is none
+      identical(state.gas_k, waypoint.gas_k) and state.loop_number is none
     }
   }
 
-  @states.append(passed.map(waypoint => model.summarize(waypoint.profile, waypoint.course)))
-  for waypoint in take passed {
-    if marks.has(waypoint.profile.gas_k) { @marked.push(waypoint.profile) }
+  @states.append(passed.map(waypoint => waypoint.state(model)))
+  for waypoint in passed {
+    if marks.has(waypoint.gas_k) { @marked.push(waypoint.seed()) }
   }
 }
 
@@ -142,7 +150,7 @@ pub fn heat_from(model: Model, start: Profile, end_k: F64) -> List<Profile> {
     if (here.point.profile.gas_k - start.gas_k).abs() < 2.0 * next.distance {
       passed = waypoints_within(heated, here.point, next, [start.gas_k]) catch _ { break }
       found.append(
-        passed.map(waypoint => waypoint.profile).filter(profile => profile.gas_k == start.gas_k)
+        passed.filter(waypoint => waypoint.gas_k == start.gas_k).map(waypoint => waypoint.seed())
       )
     }
 
@@ -241,7 +249,7 @@ fn may_hide_turns(from: Point, to: Point, mean_slope: F64) -> Bool {
 // Returns the notable states that a step passes, in order, and then the state at its end.
 fn waypoints_within(model: Model, from: Point, end: Stop, marks: [F64]) -> List<Waypoint> {
   claim if succeeds {
-    any waypoint in result { identical(waypoint.profile.gas_k, end.point.profile.gas_k) }
+    any waypoint in result { identical(waypoint.gas_k, end.point.profile.gas_k) }
   }
 
   start = Stop { distance: 0.0, point: from }
@@ -252,7 +260,7 @@ fn waypoints_within(model: Model, from: Point, end: Stop, marks: [F64]) -> List<
     turn = locate(model, from, start, end, point => point.tangent.gas_k)
     course: Course = if from.course() == :forward { :ignition } else { :extinction }
     found.append(crossings(model, from, start, turn, marks))
-    found.push((turn.distance, Waypoint { profile: turn.point.profile, course }))
+    found.push((turn.distance, Waypoint { ..turn.point.waypoint(), course }))
     found.append(crossings(model, from, turn, end, marks))
   }
 
@@ -277,8 +285,7 @@ fn crossings(
   (near_k, far_k) = (near.point.profile.gas_k, far.point.profile.gas_k)
   marks.filter(mark => min(near_k, far_k) < mark < max(near_k, far_k)).map(mark => {
     stop = locate(model, from, near, far, point => point.profile.gas_k - mark)
-    profile = stop.point.profile.shifted_to(mark)
-    (stop.distance, Waypoint { profile, course: stop.point.course() })
+    (stop.distance, Waypoint { ..stop.point.waypoint(), gas_k: mark })
   })
 }
 
@@ -317,4 +324,6 @@ fn Point.course(self) -> Course {
 
 fn Point.peak_slope(self) -> F64 { @tangent.nodes[@profile.hottest_node()][temperature] }
 
-fn Point.waypoint(self) -> Waypoint { Waypoint { profile: @profile, course: @course() } }
+fn Point.waypoint(self) -> Waypoint {
+  Waypoint { profile: @profile, course: @course(), gas_k: @profile.gas_k }
+}

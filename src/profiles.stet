@@ -17,14 +17,6 @@ pub fn Profile.moved(self, direction: Profile, distance: F64) -> Profile {
   }
 }
 
-// The same pellet in very slightly different gas. Each node keeps its rise above the gas, so one
-// that was at the gas's temperature, or below it, still is.
-pub fn Profile.shifted_to(self, gas_k: F64) -> Profile {
-  var nodes = copy @nodes
-  for edit node in nodes { node[temperature] = gas_k + (node[temperature] - @gas_k) }
-  Profile { gas_k, nodes }
-}
-
 pub fn Profile.minus(self, other: Profile) -> Profile { @moved(other, -1.0) }
 
 pub fn Profile.scaled(self, factor: F64) -> Profile {

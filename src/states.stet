@@ -21,6 +21,18 @@ pub data State {
 
 pub fn State.is_turning_point(self) -> Bool { @course is :ignition | :extinction }
 
+// The same state in very slightly different gas. Each temperature keeps its rise above the gas, so
+// one that was at the gas's, or below it, still is.
+pub fn State.shifted_to(self, gas_k: F64) -> State {
+  State {
+    ..self,
+    gas_k,
+    surface_k: gas_k + (@surface_k - @gas_k),
+    peak_k: gas_k + (@peak_k - @gas_k),
+    coldest_k: gas_k + (@coldest_k - @gas_k),
+  }
+}
+
 pub fn State.is_finite(self) -> Bool {
   @gas_k.is_finite()
     and @surface_k.is_finite()

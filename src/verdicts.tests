@@ -171,6 +171,15 @@ test "no state of a safe placement overheats, anywhere in the range" (trial: Tri
   expect found.all(state => 0.0 < state.yield <= state.consumption * (1.0 + 1e-9))
 }
 
+// The generated test above found this one.
+test "a state at an exact temperature yields no more than the reactant that it uses" {
+  var study = textbook(:sphere, reaction(0.08, 20.0, 1.0 / 12.0), layers: 3)
+  study.gas = Gas { ..study.gas, low_temperature_k: 400.0, high_temperature_k: 600.0 }
+  for state in curves.trace_curve(study, placement_of([0, 1, 0]), also_at_k: 400.31).states {
+    expect state.yield <= state.consumption * (1.0 + 1e-9)
+  }
+}
+
 // A reaction that absorbs heat: none, less than a float can show, or up to 75 K of it.
 data Absorber { speed: Dial, is_steady: Bool, cooling: Dial }
 
