@@ -2,6 +2,7 @@
 import csv
 import json
 import server/scenarios { CommandResult, run_command, write_file }
+import ./end_to_end/harness { refusal }
 import ./samples { closed_loop_json, is_within, oxidation_json, reaction, textbook, with_upsets }
 
 fn with_tool(scene: fn()) {
@@ -12,10 +13,6 @@ fn change_study(written: Str, replacement: Str) {
   require oxidation_json.contains(written)
 
   write_file("study.json", oxidation_json.replace(written, replacement))
-}
-
-fn refusal(message: Str) -> CommandResult {
-  CommandResult { exit_code: 2, stderr: "pellet: {message}\n" }
 }
 
 test "states lists them all, from the coolest peak to the hottest" with scenarios {
@@ -721,185 +718,5 @@ test "the example with upsets buries the metal one layer deeper" with scenarios 
     write_file("study.json", samples.upsets_json)
     result = run_command("choose study.json 0,6,6,0,0,0 0,0,6,6,0,0")
     expect result.exit_code == 0 and result.stdout.contains("\nChosen: 0,0,6,6,0,0,")
-  })
-}
-
-test "trace names a placement in percentages by its portions" with scenarios {
-  with_tool(() => {
-    stdout = """
-      Placement 0,6,6,0,0,0 is safe in gas from 470 K to 520 K.
-      Hottest state: 604.6 K, in gas at 520.0 K. The limit is 700 K.
-      Mean yield: 7.106 in the least productive states, 7.106 in the most.
-
-      The curve has no ignition or extinction.
-
-      States across the operating range:
-      gas K  surface K  peak K   yield  selectivity
-      470.0      471.3   471.6  0.6641       100.0%
-      475.0      476.8   477.2  0.8874       100.0%
-      480.0      482.4   482.9   1.186       100.0%
-      485.0      488.2   488.9   1.590       100.0%
-      490.0      494.3   495.3   2.144       100.0%
-      495.0      500.9   502.2   2.925       100.0%
-      500.0      508.1   510.0   4.074       100.0%
-      505.0      516.8   519.5   5.914       100.0%
-      510.0      529.1   533.4   9.556       100.0%
-      515.0      568.2   579.3   26.55        99.8%
-      520.0      591.3   604.6   35.43        99.6%
-
-      Yield is the product that leaves, in mol per m³ of pellet per second.
-
-      """
-    expect run_command("trace study.json 0%,50%,50%,0%,0%,0%") == CommandResult { stdout }
-  })
-}
-
-test "choose takes both forms at once, with a row for each in the order given" with scenarios {
-  with_tool(() => {
-    write_file("study.json", samples.upsets_json)
-    stdout = """
-      Compared 3 placements of 12 portions in gas from 470 K to 520 K.
-      The pellet overheats above 700 K.
-      Verdicts also cover 3 upsets: rich-feed, low-flow, start-up.
-      Yields, peaks, ignition and extinction are those of the normal case.
-
-      placement    depth mm     verdict   worst case  margin K  low yield  high yield  peak K  ignition K  extinction K
-      0,2,5,5,0,0  0.177-0.920  rejected  low-flow        -3.2      4.647       4.647   564.3           -             -
-      0,0,6,6,0,0  0.379-0.920  safe      low-flow        91.9      4.252       4.252   557.1           -             -
-      0,1,6,5,0,0  0.177-0.920  safe      low-flow        59.3      4.484       4.484   561.0           -             -
-
-      Yield is the product that leaves, in mol per m³ of pellet per second.
-      Low and high yield take the least and the most productive state at each gas temperature,
-      averaged over the operating range.
-
-      Chosen: 0,1,6,5,0,0, with its metal 0.177-0.920 mm below the surface.
-      It has the greatest low yield of the safe placements.
-      Without the upsets, 0,2,5,5,0,0 would be chosen, with a low yield of 4.647.
-
-      """
-    written = "0%,12.5%,43.75%,43.75%,0%,0% 0,0,6,6,0,0 0%,8.33%,50%,41.67%,0%,0%"
-    expect run_command("choose study.json {written}") == CommandResult { stdout }
-  })
-}
-
-test "states takes spaced percentages, and a small one rounds to no metal" with scenarios {
-  with_tool(() => {
-    write_file("study.json", samples.upsets_json)
-    stdout = """
-      Case: low-flow
-      Placement 0,4,4,4,0,0: found 1 steady state in gas at 520 K.
-
-      gas K  surface K  peak K  yield  selectivity
-      520.0      729.6   746.3  48.22        85.2%  overheats
-
-      Yield is the product that leaves, in mol per m³ of pellet per second.
-
-      """
-    spaced = "0.1%, 33.3%, 33.3%, 33.3%, 0%, 0%"
-    expect run_command("states study.json '{spaced}' --at 520 --case low-flow")
-      == CommandResult { stdout }
-  })
-}
-
-test "percentages are of the study's own budget" with scenarios {
-  with_tool(() => {
-    study = oxidation_json
-      .replace(`"portions": 12, "layers": 6, "max_per_layer": 6`, `"portions": 50, "layers": 4`)
-      .replace("0.03,", "0.0072,")
-      .replace("0.00002,", "4.8e-6,")
-    write_file("study.json", study)
-    stdout = """
-      Placement 0,15,17,18: found 1 steady state in gas at 510 K.
-
-      gas K  surface K  peak K  yield  selectivity
-      510.0      522.6   533.6  6.313        99.9%
-
-      Yield is the product that leaves, in mol per m³ of pellet per second.
-
-      """
-    expect run_command("states study.json 0%,29%,34.5%,36.5% --at 510") == CommandResult { stdout }
-  })
-}
-
-test "a finer budget takes percentages that a coarser one refuses" with scenarios {
-  with_tool(() => {
-    command = "trace study.json 0%,12.5%,37.5%,50%,0%,0%"
-    expect run_command(command).exit_code == 2
-
-    finer = oxidation_json
-      .replace(`"portions": 12`, `"portions": 24`)
-      .replace(`"max_per_layer": 6`, `"max_per_layer": 12`)
-      .replace("0.03,", "0.015,")
-      .replace("0.00002,", "0.00001,")
-    write_file("study.json", finer)
-    expect run_command(command).stdout.starts_with("Placement 0,3,9,12,0,0 is safe ")
-  })
-}
-
-test "one percent in the core is enough to overheat on a loop" with scenarios {
-  with_tool(() => {
-    write_file("study.json", closed_loop_json)
-    stdout = """
-      Compared 2 placements of 101 portions in gas from 620 K to 660 K.
-      The pellet overheats above 800 K.
-
-      placement  depth mm     verdict   low yield  high yield  peak K  ignition K  extinction K
-      100,0,1    0.000-1.200  rejected      174.7        2169  1125.0           -             -
-      101,0,0    0.000-0.152  safe          174.5       174.5   666.7           -             -
-
-      Yield is the product that leaves, in mol per m³ of pellet per second.
-      Low and high yield take the least and the most productive state at each gas temperature,
-      averaged over the operating range.
-
-      Chosen: 101,0,0, with its metal 0.000-0.152 mm below the surface.
-      It has the greatest low yield of the safe placements.
-
-      """
-    expect run_command("choose study.json 99%,0%,1% 100%,0%,0%") == CommandResult { stdout }
-  })
-}
-
-test "percentages get the report and exit code of their portions" with scenarios {
-  (command, option) = each(
-    ("choose", ""),
-    ("trace", ""),
-    ("trace", " --csv"),
-    ("trace", " --case normal"),
-    ("states", " --at 500"),
-  )
-  upset = each(low_flow, typo)
-  with_tool(() => {
-    add_upsets([upset])
-    in_portions = run_command("{command} study.json 0,2,5,5,0,0{option}")
-    expect in_portions.exit_code != 2
-    expect run_command("{command} study.json 0%,12.5%,43.75%,43.75%,0%,0%{option}") == in_portions
-  })
-}
-
-test "wrong percentages are refused with their reason, and no report" with scenarios {
-  (placement, reason) = each(
-    ("0%,50%,49.99%,0%,0%,0%", "a placement's percentages have to add up to exactly 100"),
-    (
-      "0%,50%,6,0%,0%,0%",
-      "in percentages, every entry is digits with at most two decimals and then %, as in 12.5%",
-    ),
-    ("0%,50%,50%", "a placement needs 6 layers, but this has 3"),
-    ("0%,75%,25%,0%,0%,0%", "a layer can't hold more than 6 portions"),
-    (
-      "0%,12.5%,37.5%,50%,0%,0%",
-      "a placement has to use exactly 12 portions, but these percentages round to 0,2,5,6,0,0",
-    ),
-  )
-  with_tool(() => {
-    expect run_command("choose study.json 0,6,6,0,0,0 {placement}") == refusal(reason)
-    expect run_command("trace study.json {placement}") == refusal(reason)
-    expect run_command("states study.json {placement} --at 500") == refusal(reason)
-  })
-}
-
-test "the help shows both forms of a placement" with scenarios {
-  with_tool(() => {
-    help = run_command("--help").stdout
-    expect help.contains("0,6,6,0") and help.contains("0%,12.5%,87.5%,0%")
   })
 }

@@ -2,7 +2,7 @@
 import ./curves { Curve }
 import ./placements { Placement }
 import ./states { State }
-import ./studies { Gas, Metal, Pellet, Reaction, Reactions, Shape, Study }
+import ./studies { Gas, Metal, Pellet, Reaction, Reactions, Shape, Study, Upset }
 
 pub const oxidation_json: Str = embed "../examples/oxidation.json"
 pub const upsets_json: Str = embed "../examples/upsets.json"
@@ -16,9 +16,25 @@ pub const loop_beside_ignition_json: Str = embed "../test/studies/loop_beside_ig
 // The example's line for its film.
 pub const film_json = `"film": { "mass_transfer_m_per_s": 0.05, "heat_transfer_w_per_m2_k": 100 },`
 
-pub fn oxidation() -> Study {
-  studies.parse(oxidation_json) catch _ { panic("the example is valid") }
+fn study_in(source: Str) -> Study {
+  studies.parse(source) catch _ { panic("the sample is valid") }
 }
+
+pub fn oxidation(upsets: [Upset] = []) -> Study { Study { ..study_in(oxidation_json), upsets } }
+
+// The same pellet, with the three upsets of examples/upsets.json.
+pub fn upsets_example() -> Study { study_in(upsets_json) }
+
+pub fn closed_loop() -> Study { study_in(closed_loop_json) }
+
+pub const low_flow = Upset {
+  name: "low-flow",
+  mass_transfer_m_per_s: 0.035,
+  heat_transfer_w_per_m2_k: 60.0,
+}
+
+// No placement can be traced in this one.
+pub const typo = Upset { name: "typo", reactant_mol_per_m3: 1e308 }
 
 // A study's text, with these JSON objects as its upsets.
 pub fn with_upsets(study_json: Str, upsets: [Str]) -> Text {

@@ -19,6 +19,10 @@ pub fn run_on_text(study_json: Str, command: Str) -> CommandResult {
   result else panic("the command was run")
 }
 
+pub fn refusal(message: Str) -> CommandResult {
+  CommandResult { exit_code: 2, stderr: "pellet: {message}\n" }
+}
+
 // The legends are written out here, so that a slip in the program's own can't pass.
 pub const yield_legend = "Yield is the product that leaves, in mol per m³ of pellet per second."
 
