@@ -182,7 +182,7 @@ test "the curve is followed through gas far below 0 K, around a core that's bare
 }
 
 fn looped_model(growth: F64) -> Model {
-  Model(studies.parse(samples.closed_loop_json), placement_of([100, 0, 1]), growth)
+  Model(samples.closed_loop(), placement_of([100, 0, 1]), growth)
 }
 
 // The two states on the example's loop in gas at 640 K.

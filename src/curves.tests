@@ -235,14 +235,12 @@ fn CoreAndShell.portions(self) -> List<Int> {
 }
 
 fn CoreAndShell.study(self) -> Study {
-  var study = studies.parse(
-    [
-      samples.closed_loop_json,
-      samples.loop_at_cold_end_json,
-      samples.loop_at_hot_end_json,
-      samples.loop_beside_ignition_json,
-    ][@base]
-  )
+  var study = [
+    samples.closed_loop(),
+    samples.loop_at_cold_end(),
+    samples.loop_at_hot_end(),
+    samples.loop_beside_ignition(),
+  ][@base]
   study.metal = samples.budget_of(@portions())
   study.pellet.conductivity_w_per_m_k *= [1.0, 0.8, 0.9, 1.15][@conductivity]
   gas_k = study.gas.low_temperature_k + 13.0 * F64(@warmth)
@@ -268,7 +266,7 @@ test "every steady state is found once, whether or not it's connected to the res
 // The metal is in three tiers, and each of the inner two can burn without the one outside it.
 test "two loops at one temperature are each found once, and the cooler comes first" {
   portions = [6816, 0, 0, 0, 161, 0, 0, 1]
-  var study = studies.parse(samples.loop_beside_ignition_json)
+  var study = samples.loop_beside_ignition()
   study.metal = samples.budget_of(portions)
   study.pellet.conductivity_w_per_m_k = 0.0444
   study.film = Film { mass_transfer_m_per_s: 0.0178, heat_transfer_w_per_m2_k: 790.0 }
@@ -301,7 +299,7 @@ test "asking about a temperature in the range changes neither the curve nor its 
 
 // Its loop reaches from 591.6 K to 679.1 K, and this range is sampled at 580 K and then at 690 K.
 test "a loop that lies between two of the range's samples is missed by every command alike" {
-  var study = studies.parse(samples.closed_loop_json)
+  var study = samples.closed_loop()
   study.gas = Gas { ..study.gas, low_temperature_k: 580.0, high_temperature_k: 1680.0 }
   asked_k: Positive? = each(none, some(640.0))
   expect trace_curve(study, placement_of([100, 0, 1]), asked_k).loops().is_empty()

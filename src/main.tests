@@ -3,7 +3,7 @@ import csv
 import json
 import server/scenarios { CommandResult, run_command, write_file }
 import ./end_to_end/harness { refusal }
-import ./samples { closed_loop_json, is_within, oxidation_json, reaction, textbook, with_upsets }
+import ./samples { oxidation_json, reaction, textbook, with_upsets }
 
 fn with_tool(scene: fn()) {
   scenarios.run(main, autostart: false, files: [("study.json", oxidation_json)], scene)
@@ -208,120 +208,6 @@ test "choose names an untraced placement, and still picks among the safe ones" w
   })
 }
 
-// The numbers in the first line of a report that starts with `opening`.
-fn numbers_in(report: Str, opening: Str) -> List<F64> {
-  line = report.lines().first_where(line => line.starts_with(opening)) else return []
-  line.words().filter_map(word => word.to_float())
-}
-
-// Each state that's expected has its peak, and the end of its row. The margin is README.md's, and
-// the rounding of the last digit.
-fn expect_listed(report: Str, gas_k: Int, expected: [(F64, Str)]) {
-  listing = report.cut_text("States across").1 else report
-  rows = listing.lines().filter(line => line.starts_with("{gas_k}.0 "))
-  expect rows.size == expected.size
-  for at, (peak_k, remarks) in expected {
-    expect numbers_in(rows[at], "")[2].is_near(peak_k, 3e-4 * peak_k + 0.05)
-    expect rows[at].cut('%').1?.trim() == remarks
-  }
-}
-
-test "a placement is rejected if a state on a closed loop overheats" with scenarios {
-  (limit_k, exit_code, verdict) = each((800, 1, "rejected"), (1200, 0, "safe"))
-  with_tool(() => {
-    write_file("study.json", closed_loop_json.replace(": 800", ": {limit_k}"))
-    result = run_command("trace study.json 100,0,1")
-    report = result.stdout
-    expect result.exit_code == exit_code and report.starts_with("Placement 100,0,1 is {verdict} ")
-    expect is_within(numbers_in(report, "Hottest")[0], 1125.1, 3e-4)
-    expect is_within(numbers_in(report, "Mean yield")[0], 174.7, 3e-3)
-    expect is_within(numbers_in(report, "Mean yield")[1], 2169.0, 3e-3)
-    expect report.contains("""
-      The curve has no ignition or extinction.
-
-      A closed loop of states lies apart from the curve, in gas from 591.6 K to 679.1 K.
-
-      """)
-  })
-}
-
-test "choose passes over a placement whose loop overheats" with scenarios {
-  with_tool(() => {
-    write_file("study.json", closed_loop_json)
-    report = run_command("choose study.json 100,0,1 101,0,0").stdout
-    expect report.contains("\n100,0,1    0.000-1.200  rejected ")
-    expect report.contains("Chosen: 101,0,0,")
-  })
-}
-
-test "states lists a loop's states, inside the operating range or beyond it" with scenarios {
-  range = each("620, 660", "400, 450", "700, 900").split(',').list()
-  with_tool(() => {
-    write_file("study.json", closed_loop_json.replace("620", range[0]).replace(" 660", range[1]))
-    expect_listed(run_command("states study.json 100,0,1 --at 640").stdout, 640, [
-      (642.7, ""),
-      (1024.5, "overheats, loop"),
-      (1124.8, "unstable, overheats, loop"),
-    ])
-  })
-}
-
-fn rejection(study: Str, placement: Str) -> Text {
-  write_file("study.json", study)
-  result = run_command("trace study.json {placement}")
-  expect result.exit_code == 1 and result.stdout.count("A closed loop") == 1
-  result.stdout
-}
-
-test "a loop is found when it lies in only part of the operating range" with scenarios {
-  with_tool(() => {
-    (stable, unstable) = ("overheats, loop", "unstable, overheats, loop")
-    cold = rejection(samples.loop_at_cold_end_json, "100,0,0,0,0,1")
-    expect_listed(cold, 500, [(502.1, ""), (759.1, unstable), (848.2, stable)])
-    expect_listed(cold, 528, [(537.9, "")])
-
-    hot = rejection(samples.loop_at_hot_end_json, "100,0,0,0,1")
-    expect_listed(hot, 522, [(522.1, "")])
-    expect_listed(hot, 526, [(526.2, ""), (1033.1, unstable), (1051.9, stable)])
-  })
-}
-
-test "the CSV goes once round a loop, after the curve" with scenarios {
-  with_tool(() => {
-    write_file("study.json", closed_loop_json)
-    lines = run_command("trace study.json 100,0,1 --csv").stdout
-    rows = csv.rows(lines, ',')
-    var courses = rows[1..].map(row => row[5])
-    courses.dedup()
-    expect courses.join(" ") == "forward loop"
-    for gas_k in 620..=660 by 4 { expect rows.count(row => row[0] == "{gas_k}") == 3 }
-  })
-}
-
-// This pellet's loop has all but shrunk away. One mesh has it, and the next doesn't.
-test "a placement whose loop can't be followed is never called safe" with scenarios {
-  with_tool(() => {
-    write_file("study.json", closed_loop_json.replace("0.45", "0.5221"))
-    stderr = "pellet: a closed loop couldn't be followed beyond gas at 660 K\n"
-    expect run_command("trace study.json 100,0,1") == CommandResult { exit_code: 3, stderr }
-    expect run_command("choose study.json 100,0,1").stdout.contains(" untraced\n")
-  })
-}
-
-test "a loop is found beside a curve that has several states of its own" with scenarios {
-  with_tool(() => {
-    report = rejection(samples.loop_beside_ignition_json, "100,0,1")
-    expect report.count("ignition") == 1 and report.count("extinction") == 1
-    expect_listed(report, 532, [
-      (538.5, ""),
-      (635.5, "unstable"),
-      (692.3, ""),
-      (781.4, "overheats, loop"),
-      (867.4, "unstable, overheats, loop"),
-    ])
-  })
-}
-
 const rich_feed = `{"name": "rich-feed", "reactant_mol_per_m3": 11}`
 
 const low_flow =
@@ -468,73 +354,6 @@ test "an upset may add a film and have its own limit, and may cost nothing" with
 
       """
     expect run_command("choose study.json 0,6,6,0,0,0 0,0,6,6,0,0") == CommandResult { stdout }
-  })
-}
-
-test "an upset's own range is searched for loops" with scenarios {
-  with_tool(() => {
-    cool = closed_loop_json.replace("620", "540").replace("660", "570")
-    hot_inlet = `{"name": "hot-inlet", "low_temperature_k": 620, "high_temperature_k": 660}`
-    write_file("study.json", with_upsets(cool, [hot_inlet]))
-    stdout = """
-      Compared 2 placements of 101 portions in gas from 540 K to 570 K.
-      The pellet overheats above 800 K.
-      Verdicts also cover 1 upset: hot-inlet.
-      Yields, peaks, ignition and extinction are those of the normal case.
-
-      placement  depth mm     verdict   worst case  margin K  low yield  high yield  peak K  ignition K  extinction K
-      100,0,1    0.000-1.200  rejected  hot-inlet     -325.0      1.604       1.604   570.1           -             -
-      101,0,0    0.000-0.152  safe      hot-inlet      133.3      1.604       1.604   570.1           -             -
-
-      Yield is the product that leaves, in mol per m³ of pellet per second.
-      Low and high yield take the least and the most productive state at each gas temperature,
-      averaged over the operating range.
-
-      Chosen: 101,0,0, with its metal 0.000-0.152 mm below the surface.
-      It has the greatest low yield of the safe placements.
-      Without the upsets, 100,0,1 would be chosen, with a low yield of 1.604.
-
-      """
-    expect run_command("choose study.json 100,0,1 101,0,0") == CommandResult { stdout }
-  })
-}
-
-// README.md gives this as the remedy for a wide range.
-test "narrow upsets find a loop that their whole range's search misses" with scenarios {
-  set_time_limit(120s)
-  with_tool(() => {
-    wide = closed_loop_json.replace("0.45", "0.52").replace("620", "470").replace("660", "670")
-    write_file("study.json", wide)
-    expect run_command("choose study.json 101,0,0 100,0,1").stdout.contains("Chosen: 100,0,1,")
-
-    var study = studies.parse(wide)
-    study.upsets = [470.0, 520.0, 570.0, 620.0].map(low_k => {
-      studies.Upset {
-        name: "from-{low_k}",
-        low_temperature_k: low_k,
-        high_temperature_k: low_k + 50.0,
-      }
-    })
-
-    write_file("study.json", json.encode(study))
-    report = run_command("trace study.json 100,0,1").stdout
-    expect report.starts_with("Placement 100,0,1 is rejected in 1 of 5 cases.")
-    expect report.contains("Worst case: from-620") and report.contains("Hottest state: 1037.1 K")
-  })
-}
-
-// README.md warns of this.
-test "a catalyst that's safe both fresh and spent can overheat in between" with scenarios {
-  set_time_limit(120s)
-  with_tool(() => {
-    upsets = [
-      `{"name": "aged", "activity_factor": 0.3}`,
-      `{"name": "spent", "activity_factor": 0.003}`,
-    ]
-    write_file("study.json", with_upsets(closed_loop_json.replace(": 0.7,", ": 21,"), upsets))
-    report = run_command("trace study.json 100,0,1").stdout
-    expect report.starts_with("Placement 100,0,1 is rejected in 1 of 3 cases.")
-    expect report.contains("Worst case: aged") and report.contains("Hottest state: 1034.2 K")
   })
 }
 

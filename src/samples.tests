@@ -6,12 +6,10 @@ import ./studies { Gas, Metal, Pellet, Reaction, Reactions, Shape, Study, Upset 
 
 pub const oxidation_json: Str = embed "../examples/oxidation.json"
 pub const upsets_json: Str = embed "../examples/upsets.json"
-
-// Each of these has a closed loop of states, when a little metal lies deep below a heavy shell.
-pub const closed_loop_json: Str = embed "../examples/closed_loop.json"
-pub const loop_at_cold_end_json: Str = embed "../test/studies/loop_at_cold_end.json"
-pub const loop_at_hot_end_json: Str = embed "../test/studies/loop_at_hot_end.json"
-pub const loop_beside_ignition_json: Str = embed "../test/studies/loop_beside_ignition.json"
+const closed_loop_json: Str = embed "../examples/closed_loop.json"
+const loop_at_cold_end_json: Str = embed "../test/studies/loop_at_cold_end.json"
+const loop_at_hot_end_json: Str = embed "../test/studies/loop_at_hot_end.json"
+const loop_beside_ignition_json: Str = embed "../test/studies/loop_beside_ignition.json"
 
 // The example's line for its film.
 pub const film_json = `"film": { "mass_transfer_m_per_s": 0.05, "heat_transfer_w_per_m2_k": 100 },`
@@ -25,7 +23,11 @@ pub fn oxidation(upsets: [Upset] = []) -> Study { Study { ..study_in(oxidation_j
 // The same pellet, with the three upsets of examples/upsets.json.
 pub fn upsets_example() -> Study { study_in(upsets_json) }
 
+// Each of these has a closed loop of states, when a little metal lies deep below a heavy shell.
 pub fn closed_loop() -> Study { study_in(closed_loop_json) }
+pub fn loop_at_cold_end() -> Study { study_in(loop_at_cold_end_json) }
+pub fn loop_at_hot_end() -> Study { study_in(loop_at_hot_end_json) }
+pub fn loop_beside_ignition() -> Study { study_in(loop_beside_ignition_json) }
 
 pub const low_flow = Upset {
   name: "low-flow",
