@@ -5,7 +5,7 @@ import ./states { State }
 import ./studies { Gas, Metal, Pellet, Reaction, Reactions, Shape, Study, Upset }
 
 pub const oxidation_json: Str = embed "../examples/oxidation.json"
-pub const upsets_json: Str = embed "../examples/upsets.json"
+const upsets_json: Str = embed "../examples/upsets.json"
 const closed_loop_json: Str = embed "../examples/closed_loop.json"
 const loop_at_cold_end_json: Str = embed "../test/studies/loop_at_cold_end.json"
 const loop_at_hot_end_json: Str = embed "../test/studies/loop_at_hot_end.json"
@@ -28,6 +28,8 @@ pub fn closed_loop() -> Study { study_in(closed_loop_json) }
 pub fn loop_at_cold_end() -> Study { study_in(loop_at_cold_end_json) }
 pub fn loop_at_hot_end() -> Study { study_in(loop_at_hot_end_json) }
 pub fn loop_beside_ignition() -> Study { study_in(loop_beside_ignition_json) }
+
+pub const rich_feed = Upset { name: "rich-feed", reactant_mol_per_m3: 11.0 }
 
 pub const low_flow = Upset {
   name: "low-flow",
