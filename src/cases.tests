@@ -1,46 +1,62 @@
-import ./samples { film_json, oxidation, oxidation_json, with_upsets }
+import ./samples { oxidation, oxidation_json }
 
-fn complaint(upsets: [Str], study_json: Str = oxidation_json) -> Text {
-  _ = parse(with_upsets(study_json, upsets)) catch e { return "{e}" }
+// A study's text, with these JSON objects as its upsets.
+fn with_upsets(own: Study, upsets: [Str]) -> Text {
+  json.encode(own).replace(`"upsets":[]`, "\"upsets\": [{upsets.join(", ")}]")
+}
+
+fn complaint(upsets: [Str], own: Study = oxidation()) -> Text {
+  _ = parse(with_upsets(own, upsets)) catch e { return "{e}" }
   "accepted"
 }
 
 test "a study with no upsets, or an empty list, has just its normal case" {
-  source = if each(false, true) { with_upsets(oxidation_json, []) } else { copy oxidation_json }
+  source = if each(false, true) { with_upsets(oxidation(), []) } else { copy oxidation_json }
   expect parse(source).all == [Case { name: "normal", study: oxidation() }]
 }
 
 test "an upset changes what it gives, and takes the rest from the study and not another upset" {
-  (given, written, replacement) = each(
-    (`"reactant_mol_per_m3": 11`, `m3": 8`, `m3": 11`),
-    (`"low_temperature_k": 520`, "470", "520"),
-    (`"high_temperature_k": 600`, "520", "600"),
-    (`"mass_transfer_m_per_s": 0.035`, "0.05", "0.035"),
-    (`"heat_transfer_w_per_m2_k": 60`, `m2_k": 100`, `m2_k": 60`),
-    (`"max_temperature_k": 780`, "700", "780"),
+  (own, given) = each(
+    (`"reactant_mol_per_m3": 8`, `"reactant_mol_per_m3": 11`),
+    (`"low_temperature_k": 470`, `"low_temperature_k": 520`),
+    (`"high_temperature_k": 520`, `"high_temperature_k": 600`),
+    (`"mass_transfer_m_per_s": 0.05`, `"mass_transfer_m_per_s": 0.035`),
+    (`"heat_transfer_w_per_m2_k": 100`, `"heat_transfer_w_per_m2_k": 60`),
+    (`"max_temperature_k": 700`, `"max_temperature_k": 780`),
   )
   everything = `{"name": "z", "reactant_mol_per_m3": 1, "low_temperature_k": 2,`
     + `"high_temperature_k": 3, "mass_transfer_m_per_s": 4, "heat_transfer_w_per_m2_k": 5,`
     + `"max_temperature_k": 6, "activity_factor": 7}`
-  found = parse(with_upsets(oxidation_json, [everything, `{"name": "a", ` + given + "}"])).all
+  found = parse(with_upsets(oxidation(), [everything, `{"name": "a", ` + given + "}"])).all
   expect found.map(case => case.name) == ["normal", "z", "a"]
   expect found[0].study == oxidation()
-  expect found[2].study == studies.parse(oxidation_json.replace(written, replacement))
+  expect found[2].study == studies.parse(oxidation_json.replace(own, given))
+}
+
+// The example, with these rates per portion. It has a side reaction only if that's given a rate.
+fn with_rates(main: Positive, decay: Positive, side: Positive? = none) -> Study {
+  var study = oxidation()
+  study.reactions.main.rate_per_portion_per_s = main
+  study.reactions.decay =
+    study.reactions.decay.map(own => Reaction { ..own, rate_per_portion_per_s: decay })
+  study.reactions.side = side.map(rate => {
+    Reaction { rate_per_portion_per_s: rate, activation_kj_per_mol: 1.0, heat_kj_per_mol: 1.0 }
+  })
+
+  study
 }
 
 test "activity multiplies the rate of each of the three reactions" {
-  side = `"side": {"rate_per_portion_per_s": 25, "activation_kj_per_mol": 1, "heat_kj_per_mol": 1}`
-  own = oxidation_json.replace(`"main"`, side + `, "main"`)
-  written = own.replace("0.03", "0.12").replace("25", "100").replace("0.00002", "0.00008")
+  own = with_rates(main: 0.03, decay: 0.00002, side: 25.0)
   expect parse(with_upsets(own, [`{"name": "fresh", "activity_factor": 4}`])).all[1].study
-    == studies.parse(written)
+    == with_rates(main: 0.12, decay: 0.00008, side: 100.0)
 }
 
 test "a study with no film gets one from both coefficients, but not from one" {
-  bare = oxidation_json.replace(film_json, "")
+  bare = Study { ..oxidation(), film: none }
   both = `{"name": "a", "mass_transfer_m_per_s": 0.05, "heat_transfer_w_per_m2_k": 100}`
   expect parse(with_upsets(bare, [both, `{"name": "b"}`])).all.map(case => case.study)
-    == [studies.parse(bare), oxidation(), studies.parse(bare)]
+    == [bare, oxidation(), bare]
 
   one = each("mass_transfer_m_per_s", "heat_transfer_w_per_m2_k")
   expect complaint([both, "\{\"name\": \"b\", \"{one}\": 1}"], bare)
@@ -91,8 +107,8 @@ test "an upset with no name is refused by its place in the list" {
 }
 
 test "an activity can't make a rate that couldn't be written in" {
-  (rate, factor) = each(("1e300", "1e10"), ("1e-300", "1e-30"))
-  own = oxidation_json.replace(each("0.03", "0.00002"), rate)
+  (rate, factor) = each((1e300, "1e10"), (1e-300, "1e-30"))
+  own = each(with_rates(main: rate, decay: 0.00002), with_rates(main: 0.03, decay: rate))
   expect complaint([`{"name": "a", "activity_factor": ` + factor + "}"], own)
     == "upset a: activity_factor makes a rate constant too large or small to represent"
 }

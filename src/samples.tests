@@ -11,9 +11,6 @@ const loop_at_cold_end_json: Str = embed "../test/studies/loop_at_cold_end.json"
 const loop_at_hot_end_json: Str = embed "../test/studies/loop_at_hot_end.json"
 const loop_beside_ignition_json: Str = embed "../test/studies/loop_beside_ignition.json"
 
-// The example's line for its film.
-pub const film_json = `"film": { "mass_transfer_m_per_s": 0.05, "heat_transfer_w_per_m2_k": 100 },`
-
 fn study_in(source: Str) -> Study {
   studies.parse(source) catch _ { panic("the sample is valid") }
 }
@@ -39,11 +36,6 @@ pub const low_flow = Upset {
 
 // No placement can be traced in this one.
 pub const typo = Upset { name: "typo", reactant_mol_per_m3: 1e308 }
-
-// A study's text, with these JSON objects as its upsets.
-pub fn with_upsets(study_json: Str, upsets: [Str]) -> Text {
-  study_json.replace(`"metal"`, "\"upsets\": [{upsets.join(", ")}], \"metal\"")
-}
 
 pub fn budget_of(portions: [Int]) -> Metal {
   Metal { portions: portions.sum(), layers: portions.size }

@@ -17,19 +17,26 @@ test "a number that makes no physical sense is refused by name" {
   expect complaint(`"radius_mm": 3`, "\"radius_mm\": {radius}").contains("pellet.radius_mm")
   expect complaint(`"portions": 12`, `"portions": 0`).contains("metal.portions")
   expect complaint(`"portions": 12`, `"portions": 1.5`).contains("metal.portions")
-  expect complaint(": 200", ": 1e999").contains("main.heat_kj_per_mol")
+  expect complaint(`"heat_kj_per_mol": 200`, `"heat_kj_per_mol": 1e999`)
+    .contains("main.heat_kj_per_mol")
 }
 
 test "any reaction's activation energy may be 0, but not negative" {
   side = `"side": {"rate_per_portion_per_s": 1, "activation_kj_per_mol": E, "heat_kj_per_mol": 1}`
-  (written, template) = each((": 100,", ": E,"), (": 110,", ": E,"), (`"main"`, side + `, "main"`))
+  (written, template) = each(
+    (`"activation_kj_per_mol": 100`, `"activation_kj_per_mol": E`),  // main
+    (`"activation_kj_per_mol": 110`, `"activation_kj_per_mol": E`),  // decay
+    (`"main"`, side + `, "main"`),
+  )
   expect complaint(written, template.replace("E", "0")) == "accepted"
   expect complaint(written, template.replace("E", "-1e-9")).contains("activation_kj_per_mol")
 }
 
 test "the operating range may be one temperature, but can't be backward" {
-  expect complaint("470", "520") == "accepted"
-  expect complaint("470", "521").contains("low_temperature_k is above high_temperature_k")
+  low = `"low_temperature_k": 470`
+  expect complaint(low, `"low_temperature_k": 520`) == "accepted"
+  expect complaint(low, `"low_temperature_k": 521`)
+    .contains("low_temperature_k is above high_temperature_k")
 }
 
 test "a misspelled section isn't silently left out" {
