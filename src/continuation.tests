@@ -1,4 +1,4 @@
-import ./samples { is_within, placement_of, reaction, textbook }
+import ./samples { Dial, is_within, placement_of, reaction, textbook }
 import ./studies { Film, Reaction, Shape, Study }
 
 fn curve_of(study: Study, marks: [F64] = []) -> List<State> {
@@ -135,8 +135,6 @@ test "in gas at the hot end, a tank's own heat can't change its rate by more tha
   expect 10_000.0 * (1.0 / end_k - 1.0 / (end_k + rise_k)) <= 1.0
   expect end_k > rise_k and 10_000.0 * (1.0 / (end_k - rise_k) - 1.0 / end_k) <= 1.0
 }
-
-type Dial = Int where 0 <= it <= 10
 
 data Setting { speed: Dial, steepness: Dial, heat: Dial }
 

@@ -1,6 +1,6 @@
 import ./inward_shooting
 import ./relaxation { Reference }
-import ./samples { is_within, oxidation, placement_of, reaction, sketch, textbook }
+import ./samples { drawn_state, is_within, oxidation, placement_of, reaction, sketch, textbook }
 import ./shooting
 import ./states { Course }
 import ./studies { Film, Reaction, Shape }
@@ -105,14 +105,14 @@ test "with a film and all three reactions, each shape's states are those that re
 
 type Role = main | side | decay
 type Smallness = Int where 2 <= it <= 14
-type Dial = Int where 0 <= it <= 3
+type OneOfFour = Int where 0 <= it <= 3
 
 // The other reactions are as steep as in the example, so the curve may still turn.
 test "any reaction is traced when its activation energy is 0, or next to it" (
   role: Role,
   smallness: Smallness?,
-  speed: Dial,
-  heat: Dial,
+  speed: OneOfFour,
+  heat: OneOfFour,
 ) {
   set_time_limit(120s)
   gentle = Reaction {
@@ -193,7 +193,7 @@ test "a steady reaction that would cool the whole pellet below 0 K has no curve"
 // is the margin that the meshes keep for a yield.
 test "a pellet is refused just when its center is below 0 K, by Thiele's and Prater's formulas" (
   is_slab: Bool,
-  speed: Dial,
+  speed: OneOfFour,
   warmth: u8,
   is_below: Bool,
 ) {
@@ -225,10 +225,8 @@ test "a state that's below 0 K in other gas doesn't count" {
   expect curve.states_at(500.0).size == 1
 }
 
-type Base = Int where 0 <= it <= 3
-
 // A little metal deep below a heavy shell, which is where closed loops are common.
-data CoreAndShell { base: Base, shell: Dial, conductivity: Dial, warmth: Dial }
+data CoreAndShell { base: OneOfFour, shell: OneOfFour, conductivity: OneOfFour, warmth: OneOfFour }
 
 fn CoreAndShell.portions(self) -> List<Int> {
   [[100, 30, 60, 200][@shell]] + List.filled([1, 4, 3, 1][@base], 0) + [1]
@@ -325,9 +323,7 @@ test "a hot state is found even if no cooling puts it out" {
 
 // A state in gas at 500 K, and then an ignition.
 fn igniting(peak_k: F64 = 1000.0, yield: F64 = 1.0, ignition_k: F64 = 600.0) -> List<State> {
-  var found = copy sketch([(500.0, peak_k, yield), (ignition_k, 1000.0, 1.0)]).states
-  found[1].course = :ignition
-  found
+  [drawn_state(500.0, peak_k, yield), drawn_state(ignition_k, 1000.0, 1.0, :ignition)]
 }
 
 test "two meshes agree to 0.03% in temperature and 0.3% in yield, and on what states there are" {
@@ -362,16 +358,8 @@ data Sighting {
 const sighted_gas_k = [400.0, 500.0, 600.0]
 
 fn Sighting.on_fine_mesh(self) -> State {
-  gas_k = sighted_gas_k[@gas]
-  State {
-    course: :forward,
-    gas_k,
-    surface_k: gas_k,
-    peak_k: [700.0, 1200.0, 1200.1][@peak],
-    coldest_k: gas_k,
-    consumption: 10.0,
-    yield: F64(1 + @yield),
-  }
+  peak_k = [700.0, 1200.0, 1200.1][@peak]
+  State { ..drawn_state(sighted_gas_k[@gas], peak_k, F64(1 + @yield)), consumption: 10.0 }
 }
 
 fn Sighting.on_coarse_mesh(self) -> State {
@@ -407,7 +395,7 @@ test "two meshes agree on a turning point just when it's within the margin, wher
 }
 
 fn turning_at(gas_k: F64, peak_k: F64) -> Curve {
-  Curve([State { ..sketch([(gas_k, peak_k, 1.0)]).states[0], course: :ignition }])
+  Curve([drawn_state(gas_k, peak_k, 1.0, :ignition)])
 }
 
 test "the ends of the operating range are sampled exactly, and once" {

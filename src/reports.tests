@@ -1,10 +1,10 @@
 // These curves are drawn by hand, so that each printed number can be traced to its source.
-import ./samples { oxidation, placement_of }
+import ./samples { drawn_state, oxidation, placement_of }
 import ./states { Course }
 
+// Its surface and its consumption are set apart from the rest, so that no two columns are alike.
 fn state(course: Course, gas_k: F64, peak_k: F64, yield: F64) -> State {
-  surface_k = peak_k - 1.0
-  State { course, gas_k, surface_k, peak_k, coldest_k: surface_k, consumption: 10.0, yield }
+  State { ..drawn_state(gas_k, peak_k, yield, course), surface_k: peak_k - 1.0, consumption: 10.0 }
 }
 
 // At 500 K the curve passes the hottest state second, and two others have the same peak.

@@ -1,7 +1,7 @@
-// Studies that the tests of several modules share.
+// Studies, states and other inputs that the tests of several modules share.
 import ./curves { Curve }
 import ./placements { Placement }
-import ./states { State }
+import ./states { Course, State }
 import ./studies { Gas, Metal, Pellet, Reaction, Reactions, Shape, Study, Upset }
 
 pub const oxidation_json: Str = embed "../examples/oxidation.json"
@@ -78,17 +78,15 @@ pub fn is_within(actual: F64, expected: F64, fraction: F64) -> Bool {
   actual.is_near(expected, fraction * expected.abs())
 }
 
+// A state drawn by hand. Its surface is at the gas's temperature, and all that reacts is yielded.
+pub fn drawn_state(gas_k: F64, peak_k: F64, yield: F64, course: Course = :forward) -> State {
+  State { course, gas_k, surface_k: gas_k, peak_k, coldest_k: gas_k, consumption: yield, yield }
+}
+
 // A curve drawn by hand, from each state's gas temperature, peak temperature and yield.
 pub fn sketch(points: [(F64, F64, F64)]) -> Curve {
-  Curve(points.map(((gas_k, peak_k, yield)) => {
-    State {
-      course: :forward,
-      gas_k,
-      surface_k: gas_k,
-      peak_k,
-      coldest_k: gas_k,
-      consumption: yield,
-      yield,
-    }
-  }))
+  Curve(points.map(((gas_k, peak_k, yield)) => drawn_state(gas_k, peak_k, yield)))
 }
+
+// A generated test turns each of its dials to one of eleven settings.
+pub type Dial = Int where 0 <= it <= 10

@@ -1,6 +1,6 @@
 // The example operates from 470 K to 520 K, and overheats above 700 K.
 import ./relaxation { Reference, Solution }
-import ./samples { is_within, oxidation, placement_of, reaction, sketch, textbook }
+import ./samples { Dial, is_within, oxidation, placement_of, reaction, sketch, textbook }
 import ./studies { Film, Reaction, Shape }
 
 test "a state may reach the limit, but not pass it, anywhere in the range" {
@@ -123,7 +123,6 @@ test "the example's low yield is the mean along relaxation's cool and hot branch
   expect is_within(judge(curve, oxidation()).mean_yields.lowest, area / 50.0, 3e-3)
 }
 
-type Dial = Int where 0 <= it <= 10
 type Loading = Int where 0 <= it <= 2
 
 data Trial {
