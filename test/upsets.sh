@@ -1,30 +1,15 @@
 #!/bin/sh
 # Compares the built program's choice under upsets with studies that have their values written in.
 set -eu
+. "$(dirname "$0")/helpers.sh"
 
 # The example's pellet, divided finely enough to give 55 bands.
-cat > study.json <<'END'
-{
-  "pellet": {
-    "shape": "sphere",
-    "radius_mm": 3,
-    "diffusivity_m2_per_s": 2e-6,
-    "conductivity_w_per_m_k": 0.2,
-    "max_temperature_k": 700
-  },
-  "film": { "mass_transfer_m_per_s": 0.05, "heat_transfer_w_per_m2_k": 100 },
-  "gas": { "reactant_mol_per_m3": 8, "low_temperature_k": 470, "high_temperature_k": 520 },
-  "reactions": {
-    "reference_temperature_k": 500,
-    "main": { "rate_per_portion_per_s": 0.03, "activation_kj_per_mol": 100, "heat_kj_per_mol": 200 },
-    "decay": { "rate_per_portion_per_s": 0.00002, "activation_kj_per_mol": 110, "heat_kj_per_mol": 150 }
-  },
-  "metal": { "portions": 12, "layers": 10 }
-}
-END
+oxidation_with_metal '"portions": 12, "layers": 10' > study.json
 
-sed 's/_m3": 8/_m3": 11/' study.json > rich-feed.json
-sed 's/: 0.05,/: 0.035,/; s/_m2_k": 100/_m2_k": 60/; s/: 700/: 720/' study.json > low-flow.json
+change_field reactant_mol_per_m3 8 11 < study.json > rich-feed.json
+change_field mass_transfer_m_per_s 0.05 0.035 < study.json |
+  change_field heat_transfer_w_per_m2_k 100 60 |
+  change_field max_temperature_k 700 720 > low-flow.json
 sed '$d' study.json > upsets.json
 cat >> upsets.json <<'END'
 , "upsets": [
@@ -40,8 +25,7 @@ END
 "$PROGRAM" choose low-flow.json > low-flow
 "$PROGRAM" choose upsets.json > out
 
-unprotected=$(sed -n 's/^Chosen: \([0-9,]*\), with.*/\1/p' normal)
-grep -F "Without the upsets, $unprotected would be chosen" out
+expect_text out "Without the upsets, $(chosen_in normal) would be chosen"
 
 # The three separate tables have to bear out each verdict, worst case and margin, and the choice.
 awk '
