@@ -3,6 +3,7 @@ import csv
 import server/scenarios { CommandResult }
 import ./end_to_end/harness { comparison_legend, refusal, run_on, run_on_text, yield_legend }
 import ./samples { oxidation, oxidation_json, reaction, textbook }
+import ./studies { Reaction }
 
 test "states lists them all, from the coolest peak to the hottest" with scenarios {
   stdout = """
@@ -86,6 +87,37 @@ test "choose buries the metal, since the shell that yields more overheats" with 
 
   study.pellet.max_temperature_k = 2000.0
   expect run_on(study, command).stdout.contains("Chosen: 6,6,0,0,0,0,")
+}
+
+test "choose compares uneven bands in a small cylinder with all three reactions" with scenarios {
+  var study = oxidation()
+  study.pellet.shape = :cylinder
+  study.pellet.radius_mm = 0.5
+  study.pellet.max_temperature_k = 850.0
+  study.metal = Metal { portions: 5, layers: 3, max_per_layer: 3 }
+  study.reactions.main.rate_per_portion_per_s = 0.25
+  study.reactions.side = Reaction {
+    rate_per_portion_per_s: 0.015,
+    activation_kj_per_mol: 120.0,
+    heat_kj_per_mol: 400.0,
+  }
+
+  stdout = """
+    Compared 3 placements of 5 portions in gas from 470 K to 520 K.
+    The pellet overheats above 850 K.
+
+    placement  depth mm       verdict   low yield  high yield  peak K  ignition K  extinction K
+    3,2,0      0.0000-0.2113  rejected      19.99       102.0  2037.0       508.3         never
+    2,2,1      0.0000-0.5000  rejected      22.39       107.4  2032.4       508.5         never
+    0,3,2      0.0918-0.5000  safe          71.53       300.2   809.8       509.3         464.9
+
+    {comparison_legend}
+
+    Chosen: 0,3,2, with its metal 0.0918-0.5000 mm below the surface.
+    It has the greatest low yield of the safe placements.
+
+    """
+  expect run_on(study, "choose study.json") == CommandResult { stdout }
 }
 
 test "choose says when every band overheats" with scenarios {

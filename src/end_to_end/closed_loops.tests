@@ -3,7 +3,7 @@ import csv
 import server/scenarios { CommandResult }
 import ../samples { closed_loop, is_within }
 import ../studies { Gas, Positive, Study, Upset }
-import ./harness { comparison_legend, run_on }
+import ./harness { comparison_legend, run_on, yield_legend }
 
 fn closed_loop_in_gas(low_temperature_k: Positive, high_temperature_k: Positive) -> Study {
   var study = closed_loop()
@@ -54,6 +54,58 @@ test "a placement is rejected if a state on a closed loop overheats" with scenar
     """)
 }
 
+test "trace lists a loop's states among the curve's" with scenarios {
+  stdout = """
+    Placement 100,0,1 is rejected in gas from 620 K to 660 K.
+    Hottest state: 1125.0 K, in gas at 636.9 K. The limit is 800 K.
+    Mean yield: 174.7 in the least productive states, 2169 in the most.
+
+    The curve has no ignition or extinction.
+
+    A closed loop of states lies apart from the curve, in gas from 591.6 K to 679.1 K.
+
+    States across the operating range:
+    gas K  surface K  peak K  yield  selectivity
+    620.0      620.2   621.0  54.42       100.0%
+    620.0      626.8  1034.1   1759       100.0%  overheats, loop
+    620.0      621.8  1118.3  463.4       100.0%  unstable, overheats, loop
+    624.0      624.3   625.2  66.72       100.0%
+    624.0      631.2  1032.2   1840       100.0%  overheats, loop
+    624.0      625.8  1121.0  458.2       100.0%  unstable, overheats, loop
+    628.0      628.3   629.5  81.68       100.0%
+    628.0      635.5  1030.3   1919       100.0%  overheats, loop
+    628.0      629.8  1123.0  458.9       100.0%  unstable, overheats, loop
+    632.0      632.4   633.8  99.85       100.0%
+    632.0      639.8  1028.5   1999       100.0%  overheats, loop
+    632.0      633.8  1124.4  465.8       100.0%  unstable, overheats, loop
+    636.0      636.5   638.2  121.9       100.0%
+    636.0      644.1  1026.6   2079       100.0%  overheats, loop
+    636.0      637.9  1125.0  479.4       100.0%  unstable, overheats, loop
+    640.0      640.6   642.8  148.8       100.0%
+    640.0      648.4  1024.5   2160       100.0%  overheats, loop
+    640.0      641.9  1124.7  500.9       100.0%  unstable, overheats, loop
+    644.0      644.7   647.4  181.5       100.0%
+    644.0      652.7  1022.3   2243       100.0%  overheats, loop
+    644.0      646.1  1123.4  531.5       100.0%  unstable, overheats, loop
+    648.0      648.9   652.1  221.4       100.0%
+    648.0      657.1  1019.9   2330       100.0%  overheats, loop
+    648.0      650.2  1120.7  573.2       100.0%  unstable, overheats, loop
+    652.0      653.1   657.1  270.3       100.0%
+    652.0      661.4  1017.1   2421       100.0%  overheats, loop
+    652.0      654.4  1116.4  628.7       100.0%  unstable, overheats, loop
+    656.0      657.3   662.2  330.6       100.0%
+    656.0      665.8  1013.9   2516       100.0%  overheats, loop
+    656.0      658.7  1109.8  701.9       100.0%  unstable, overheats, loop
+    660.0      661.6   667.7  405.2       100.0%
+    660.0      670.2  1010.1   2618       100.0%  overheats, loop
+    660.0      663.1  1100.3  798.8       100.0%  unstable, overheats, loop
+
+    {yield_legend}
+
+    """
+  expect run_on(closed_loop(), "trace study.json 100,0,1") == CommandResult { exit_code: 1, stdout }
+}
+
 test "choose passes over a placement whose loop overheats" with scenarios {
   report = run_on(closed_loop(), "choose study.json 100,0,1 101,0,0").stdout
   expect report.contains("\n100,0,1    0.000-1.200  rejected ")
@@ -68,6 +120,22 @@ test "states lists a loop's states, inside the operating range or beyond it" wit
     (1024.5, "overheats, loop"),
     (1124.8, "unstable, overheats, loop"),
   ])
+}
+
+test "states finds a loop that's wholly outside the operating range" with scenarios {
+  study = closed_loop_in_gas(400.0, 450.0)
+  stdout = """
+    Placement 100,0,1: found 3 steady states in gas at 640 K, which is outside the operating range.
+
+    gas K  surface K  peak K  yield  selectivity
+    640.0      640.6   642.8  148.8       100.0%
+    640.0      648.4  1024.5   2160       100.0%  overheats, loop
+    640.0      641.9  1124.8  501.0       100.0%  unstable, overheats, loop
+
+    {yield_legend}
+
+    """
+  expect run_on(study, "states study.json 100,0,1 --at 640") == CommandResult { stdout }
 }
 
 test "a loop is found when it lies in only part of the operating range" with scenarios {

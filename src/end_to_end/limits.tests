@@ -1,6 +1,6 @@
 // Pellets at the two limits of temperature: the study's own, and absolute zero.
 import server/scenarios { CommandResult }
-import ../samples { oxidation }
+import ../samples { oxidation, typo }
 import ../studies { Study, Upset }
 import ./harness { comparison_legend, run_on, yield_legend }
 
@@ -176,4 +176,12 @@ test "gas that's too cold only counts if states asks for it, or an upset has it"
     == CommandResult { exit_code: 3, stderr: "pellet: {reason}\n" }
   expect run_on(study, "choose study.json 2,2,2,2,2,2").stdout.contains("the choice: {reason}.\n")
   expect run_on(study, "trace study.json 2,2,2,2,2,2 --case normal").exit_code == 0
+}
+
+test "a case that's too cold is named ahead of a later one that can't be followed" with scenarios {
+  var study = chilling_study(heat: -1200.0)
+  study.gas.low_temperature_k = 490.0
+  study.upsets = [Upset { name: "cold-inlet", low_temperature_k: 470.0 }, typo]
+  expect run_on(study, "states study.json 2,2,2,2,2,2 --at 500")
+    == CommandResult { exit_code: 3, stderr: "pellet: in case cold-inlet, {below_zero}\n" }
 }

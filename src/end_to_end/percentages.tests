@@ -154,6 +154,15 @@ test "wrong percentages are refused with their reason, and no report" with scena
   expect run_on(oxidation(), "states study.json {placement} --at 500") == refusal(reason)
 }
 
+// Both are 0,8,5,0,0,0, which is over the budget and also overloads a layer.
+test "an overloaded layer is reported before the total for percentages, but not portions"
+    with scenarios {
+  expect run_on(oxidation(), "trace study.json 0%,62.5%,37.5%,0%,0%,0%")
+    == refusal("a layer can't hold more than 6 portions")
+  expect run_on(oxidation(), "trace study.json 0,8,5,0,0,0")
+    == refusal("a placement has to use exactly 12 portions")
+}
+
 test "the help shows both forms of a placement" with scenarios {
   help = run_on(oxidation(), "--help").stdout
   expect help.contains("0,6,6,0") and help.contains("0%,12.5%,87.5%,0%")

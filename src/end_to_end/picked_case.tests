@@ -2,7 +2,7 @@
 import server/scenarios { CommandResult }
 import ../samples { low_flow, oxidation, rich_feed, typo }
 import ../studies { Upset }
-import ./harness { comparison_legend, refusal, run_on }
+import ./harness { comparison_legend, refusal, run_on, yield_legend }
 
 // A report gets a heading, but the CSV and a run that prints nothing don't.
 fn under_name(name: Str, result: CommandResult) -> CommandResult {
@@ -30,6 +30,33 @@ test "--case compares placements in one case alone" with scenarios {
     """
   expect run_on(study, "choose study.json 0,6,6,0,0,0 0,4,4,4,0,0 0,0,6,6,0,0 --case rich-feed")
     == CommandResult { stdout }
+}
+
+test "--case traces a placement in one case alone" with scenarios {
+  var study = oxidation(upsets: [rich_feed])
+  study.gas.high_temperature_k = 470.0
+  stdout = """
+    Case: rich-feed
+    Placement 6,6,0,0,0,0 is rejected in gas from 470 K to 470 K.
+    Hottest state: 2361.7 K, in gas at 470.0 K. The limit is 700 K.
+    Mean yield: 0.9441 in the least productive states, 46.22 in the most.
+
+    Turning points:
+    gas K  surface K  peak K  yield  selectivity
+    500.8      524.7   527.0  11.91       100.0%  ignition
+    A hot state survives however cold the gas is, so cooling won't put it out.
+
+    States across the operating range:
+    gas K  surface K  peak K   yield  selectivity
+    470.0      471.9   472.1  0.9441       100.0%
+    470.0      562.5   571.2   46.22       100.0%  unstable
+    470.0     2361.0  2361.7   19.31         3.5%  overheats
+
+    {yield_legend}
+
+    """
+  expect run_on(study, "trace study.json 6,6,0,0,0,0 --case rich-feed")
+    == CommandResult { exit_code: 1, stdout }
 }
 
 test "--case gives what a study with its values written in does, under its name" with scenarios {

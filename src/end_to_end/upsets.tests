@@ -1,6 +1,6 @@
 // What each command makes of a study with upsets.
 import server/scenarios { CommandResult }
-import ../samples { low_flow, oxidation, rich_feed, typo, upsets_example }
+import ../samples { low_flow, oxidation, reaction, rich_feed, textbook, typo, upsets_example }
 import ../studies { Upset }
 import ./harness { comparison_legend, refusal, run_on, yield_legend }
 
@@ -162,6 +162,24 @@ test "the CSV has every case's rows in turn, and exits with the verdict on all" 
   }
 
   expect run_on(study, command) == CommandResult { exit_code, stdout }
+}
+
+test "the CSV has every digit of each case's states" with scenarios {
+  var study = textbook(:slab, reaction(1.0, arrhenius: 0.0))
+  study.pellet.conductivity_w_per_m_k = 0.2
+  study.pellet.max_temperature_k = 700.0
+  study.gas.reactant_mol_per_m3 = 10.0
+  study.reactions.main.heat_kj_per_mol = 200.0
+  study.upsets = [Upset { name: "fresh", activity_factor: 4.0, max_temperature_k: 505.0 }]
+  stdout = """
+    gas_k,surface_k,peak_k,yield_mol_per_m3_s,consumption_mol_per_m3_s,course,case
+    500,500,503.51934027226406,7.615334179956812,7.615334179956813,forward,normal
+    520.1407736108906,520.1407736108906,523.6601138831546,7.615334179956813,7.615334179956813,forward,normal
+    500,500,507.3414918967111,19.27588152162081,19.27588152162081,forward,fresh
+    520.2936596758684,520.2936596758684,527.6351515725795,19.27588152162081,19.27588152162081,forward,fresh
+
+    """
+  expect run_on(study, "trace study.json 1 --csv") == CommandResult { exit_code: 1, stdout }
 }
 
 test "states lists each case's under its name" with scenarios {
