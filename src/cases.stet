@@ -2,8 +2,6 @@
 // nothing that traces or judges one can be affected by another.
 import json
 import system
-import ./curves { Curve, Untraceable, trace_curve }
-import ./placements { Placement }
 import ./studies { Film, Gas, Metal, Pellet, Positive, Reaction, Reactions, Study, Upset }
 
 const normal_name = "normal"
@@ -25,42 +23,6 @@ pub type Cases {
 pub fn Cases.first(self) -> read Study { @all[0].study }
 
 pub fn Cases.has_upsets(self) -> Bool { @all.size > 1 }
-
-// The case is only named if there are others.
-pub data UntracedCase { name: Text?, reason: Untraceable }
-
-pub UntracedCase is Shown {
-  fn text(self) -> LogLine {
-    name = @name else return "{@reason}"
-    "in case {system.unquoted_line(name)}, {@reason}"
-  }
-}
-
-pub fn Cases.blame(self, case: Case, reason: Untraceable) -> UntracedCase {
-  UntracedCase { name: if @has_upsets() { case.name } else { none }, reason }
-}
-
-pub data TracedCase { case: Case, curve: Curve }
-
-// Each case's curve, with exact states at `gas_k`. It fails at the first that can't be traced.
-pub fn Cases.trace_each(self, placement: Placement, gas_k: Positive) -> List<TracedCase> {
-  proved require placement.spends(@metal)
-  claim if succeeds {
-    result.size == @all.size and every at, case in @all {
-      identical(result[at].case, case)
-        and trace_curve(case.study, placement, also_at_k: gas_k) returns curve
-        and identical(result[at].curve, curve)
-    }
-  }
-
-  @all.map(case => {
-    curve = trace_curve(case.study, placement, also_at_k: gas_k) catch reason {
-      fail @blame(case, reason)
-    }
-
-    TracedCase { case, curve }
-  })
-}
 
 pub data UnknownCase { name: Text, known: List<Text> }
 

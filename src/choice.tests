@@ -11,7 +11,12 @@ fn candidate(number: Int, cool_yield: F64, hot_yield: F64, hot_peak_k: F64 = 650
   ])
   verdict = verdicts.judge(curve, oxidation())
   findings = Findings { verdict, ignition_k: [], extinction_k: [], survives_any_cooling: false }
-  Candidate { placement: placement_of([number]), outcomes: [:judged(findings)] }
+  Candidate { placement: placement_of([number]), by_case: [findings] }
+}
+
+fn untraced(number: Int) -> Candidate {
+  blamed = UntracedCase { name: none, reason: :unresolved }
+  Candidate { placement: placement_of([number]), by_case: [], untraced: blamed }
 }
 
 fn winner(candidates: [Candidate]) -> Int? {
@@ -28,21 +33,20 @@ test "a tie goes to the earlier placement" {
 
 test "a placement that overheats or wasn't traced is never chosen" {
   overheated = candidate(1, 50.0, 90.0, hot_peak_k: 701.0)
-  untraced = Candidate { placement: placement_of([2]), outcomes: [:untraced(:unresolved)] }
-  expect winner([overheated, untraced, candidate(3, 1.0, 1.0)]) == 3
-  expect winner([overheated, untraced]) is none
+  expect winner([overheated, untraced(2), candidate(3, 1.0, 1.0)]) == 3
+  expect winner([overheated, untraced(2)]) is none
   expect winner([]) is none
 }
 
 // The same candidate, which in one more case fares as `upset` does.
 fn Candidate.and_then(self, upset: Candidate) -> Candidate {
-  Candidate { placement: @placement, outcomes: @outcomes + upset.outcomes }
+  if @untraced is not none { return self }
+  Candidate { placement: @placement, by_case: @by_case + upset.by_case, untraced: upset.untraced }
 }
 
 test "the normal case's yield decides, among the placements that survive every upset" {
   (rich, poor) = (candidate(9, 80.0, 80.0), candidate(9, 0.1, 0.1))
-  untraced = Candidate { placement: placement_of([9]), outcomes: [:untraced(:unresolved)] }
-  fatal = if each(false, true) { untraced } else { candidate(9, 5.0, 5.0, hot_peak_k: 701.0) }
+  fatal = if each(false, true) { untraced(9) } else { candidate(9, 5.0, 5.0, hot_peak_k: 701.0) }
   candidates = [
     candidate(1, 2.0, 2.0).and_then(rich).and_then(rich),
     candidate(2, 5.0, 5.0).and_then(fatal).and_then(rich),
@@ -67,6 +71,6 @@ test "a placement whose yield overflows between two samples isn't chosen" {
   study.pellet.max_temperature_k = 2000.0
 
   candidates = assess_all(Cases(study), placements.bands(study.metal))
-  expect candidates[0].outcomes is [:untraced(:overflow)]
+  expect candidates[0].by_case.is_empty() and candidates[0].untraced?.reason == :overflow
   expect choose(candidates)?.placement == placement_of([0, 1])
 }

@@ -1,12 +1,12 @@
 // The command line. Only this module reads files or prints.
 import cli
 import io
-import ./cases { Cases, UntracedCase }
+import ./cases { Cases }
 import ./choice
+import ./each_case { UntracedCase }
 import ./placements { Placement }
 import ./reports
 import ./studies { Metal, Positive, Study }
-import ./verdicts
 
 // Traces the steady states of a catalyst pellet, and chooses how deep to place its metal. STUDY is
 // a JSON file. PLACEMENT is each layer's portions of metal from the surface inward, as in 0,6,6,0,
@@ -77,7 +77,7 @@ fn choose_placement(cases: Cases, written_placements: [Text]) -> Exit {
         and io.printed()
           == "{reports.heading(cases)}{reports.choice_report(cases, candidates, choice.choose(candidates))}\n"
         and result
-          == if candidates.any(candidate => candidate.is_untraced()) {
+          == if candidates.any(candidate => candidate.untraced is not none) {
             Exit.untraced
           } else if choice.choose(candidates) is none {
             Exit.rejected
@@ -96,7 +96,7 @@ fn choose_placement(cases: Cases, written_placements: [Text]) -> Exit {
   candidates = choice.assess_all(cases, compared)
   chosen = choice.choose(candidates)
   Console.print(reports.heading(cases) + reports.choice_report(cases, candidates, chosen))
-  if candidates.any(candidate => candidate.is_untraced()) { return :untraced }
+  if candidates.any(candidate => candidate.untraced is not none) { return :untraced }
   if chosen is none { :rejected } else { :success }
 }
 
@@ -104,7 +104,7 @@ fn trace_placement(cases: Cases, written_placement: Str, options: TraceOptions) 
   // It prints this placement's own curves and verdicts, and the exit code covers every case.
   claim if succeeds {
     placements.parse(written_placement, cases.metal) returns placement
-      and verdicts.judge_each(cases, placement) returns judged
+      and each_case.judge(cases, placement).complete() returns judged
       and result
         == (if judged.any(one => one.verdict.is_rejected) { Exit.rejected } else { Exit.success })
       and io.printed()
@@ -118,7 +118,7 @@ fn trace_placement(cases: Cases, written_placement: Str, options: TraceOptions) 
   claim if fails { Console.print never called }
 
   placement = placements.parse(written_placement, cases.metal)
-  judged = verdicts.judge_each(cases, placement)
+  judged = each_case.judge(cases, placement).complete()
   if options.csv {
     Console.print(reports.overall_csv(judged))
   } else {
@@ -132,7 +132,7 @@ fn list_states(cases: Cases, written_placement: Str, gas_k: Positive) -> Exit {
   // Each case's curve is traced as far as this temperature, and has exact states there.
   claim if succeeds {
     placements.parse(written_placement, cases.metal) returns placement
-      and cases.trace_each(placement, gas_k) returns traced
+      and each_case.trace(cases, placement, gas_k) returns traced
       and io.printed()
         == "{reports.heading(cases)}{reports.states_report(placement, traced, gas_k)}\n"
   }
@@ -140,7 +140,7 @@ fn list_states(cases: Cases, written_placement: Str, gas_k: Positive) -> Exit {
   claim if fails { Console.print never called }
 
   placement = placements.parse(written_placement, cases.metal)
-  traced = cases.trace_each(placement, gas_k)
+  traced = each_case.trace(cases, placement, gas_k)
   Console.print(reports.heading(cases) + reports.states_report(placement, traced, gas_k))
   :success
 }

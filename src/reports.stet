@@ -1,14 +1,15 @@
 // The text that each command prints.
 import printf
 import unicode
-import ./cases { Cases, TracedCase }
+import ./cases { Cases }
 import ./choice { Candidate, Choice, Findings }
 import ./curves { Curve }
+import ./each_case { JudgedCase, TracedCase }
 import ./mesh
 import ./placements { Placement }
 import ./states { State }
 import ./studies { Positive, Study }
-import ./verdicts { JudgedCase, Verdict }
+import ./verdicts { Verdict }
 
 const yield_legend = "Yield is the product that leaves, in mol per m³ of pellet per second."
 
@@ -202,12 +203,8 @@ pub fn choice_report(cases: Cases, candidates: [Candidate], chosen: Choice?) -> 
   ]
 
   for candidate in candidates {
-    for at, outcome in candidate.outcomes {
-      :untraced(reason) = outcome else continue
-      why = cases.blame(cases.all[at], reason)
-      parts.push("Placement {candidate.placement} is left out of the choice: {why}.")
-      break
-    }
+    why = candidate.untraced else continue
+    parts.push("Placement {candidate.placement} is left out of the choice: {why}.")
   }
 
   ending = "{conclusion(chosen, cases.first())}{cost_of_upsets(candidates, chosen)}"
@@ -285,7 +282,9 @@ fn candidate_row(candidate: Candidate, cases: Cases) -> List<Text> {
   claim result.size >= 3 and (result[2] == "safe") == candidate.survives_every_case()
 
   var row: List<Text> = ["{candidate.placement}", depths(candidate.placement, cases.first())]
-  by_case = candidate.findings() else return row + ["untraced"]
+  if candidate.untraced is not none { return row + ["untraced"] }
+
+  by_case = candidate.by_case
   worst_at = verdicts.find_worst(by_case.map(findings => findings.verdict))
   worst = by_case[worst_at].verdict
   row.push(verdict_word(worst))

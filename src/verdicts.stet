@@ -1,7 +1,5 @@
 // Judges one placement by the parts of its curve and its loops that are in the operating range.
-import ./cases { Case, Cases }
-import ./curves { Curve, Untraceable, trace_curve }
-import ./placements { Placement }
+import ./curves { Curve, Untraceable }
 import ./states { State }
 import ./studies { Gas, Study }
 
@@ -66,31 +64,6 @@ pub fn judge(curve: Curve, study: Study) -> Verdict {
     margin_k: study.pellet.max_temperature_k - hottest.peak_k,
     mean_yields: mean,
   }
-}
-
-pub data JudgedCase { case: Case, curve: Curve, verdict: Verdict }
-
-// Each case has its own study's curve and verdict, in order.
-pub spec fn is_true_to(judged: [JudgedCase], cases: Cases, placement: Placement) -> Bool {
-  judged.size == cases.all.size and every at, case in cases.all {
-    identical(judged[at].case, case)
-      and trace_curve(case.study, placement) returns curve
-      and identical(judged[at].curve, curve)
-      and judge(curve, case.study) returns verdict
-      and identical(judged[at].verdict, verdict)
-  }
-}
-
-// Fails at the first case that can't be traced.
-pub fn judge_each(cases: Cases, placement: Placement) -> List<JudgedCase> {
-  proved require placement.spends(cases.metal)
-  claim if succeeds { is_true_to(result, cases, placement) }
-
-  cases.all.map(case => {
-    curve = trace_curve(case.study, placement) catch reason { fail cases.blame(case, reason) }
-    verdict = judge(curve, case.study) catch reason { fail cases.blame(case, reason) }
-    JudgedCase { case, curve, verdict }
-  })
 }
 
 // The position of the worst case, given each case's verdict.
