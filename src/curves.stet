@@ -1,4 +1,5 @@
 // One placement's curve of steady states, on a mesh that's fine enough to trust.
+import ./agreement { meshes_agree }
 import ./balances { Model }
 import ./continuation { Stalled }
 import ./loops { Lap }
@@ -17,8 +18,12 @@ pub fn Curve.new(take found: List<State>) -> Curve {
   claim if succeeds { identical(result.states, found) }
   claim fails == any state in found { not state.is_finite() }
 
-  if found.any(state => not state.is_finite()) { fail Untraceable.overflow }
+  check_finite(found)
   Curve { states: found }
+}
+
+fn check_finite(found: [State]) {
+  if found.any(state => not state.is_finite()) { fail Untraceable.overflow }
 }
 
 pub type Untraceable =
@@ -42,11 +47,6 @@ pub Untraceable is Shown {
 
 const coarsest_growth = 0.2
 const finest_growth = coarsest_growth / 64.0
-
-// Two meshes agree if they differ by no more than these fractions. The finer one's own error is
-// about a third of their difference.
-const temperature_tolerance = 3e-4
-const yield_tolerance = 3e-3
 
 const range_divisions = 10
 
@@ -134,7 +134,7 @@ fn Survey.trace(self) -> Curve {
   var growth = coarsest_growth, coarse = @follow_curve(growth)
   while growth > finest_growth {
     fine = @follow_curve(growth / 2.0)
-    if fine.curve.agrees_with(coarse.curve, @samples) {
+    if meshes_agree(fine.curve.states, coarse.curve.states, @samples) {
       on_loops = @find_loops(coarse.marked, growth) catch Stalled(stall) {
         fail Untraceable.lost_loop(stall.gas_k)
       }
@@ -187,7 +187,9 @@ fn Survey.refine_loop(self, take found: Lap, found_growth: F64) -> List<State> {
   while growth > finest_growth {
     growth /= 2.0
     fine = coarse.moved_to(@model(growth), @marks)
-    if Curve(fine.states).agrees_with(Curve(coarse.states), @samples) { return fine.states }
+    check_finite(coarse.states)
+    check_finite(fine.states)
+    if meshes_agree(fine.states, coarse.states, @samples) { return fine.states }
     coarse = fine
   }
 
@@ -222,12 +224,7 @@ pub fn Curve.states_at(self, gas_k: F64) -> List<State> {
     every earlier in 0..later { result[earlier].peak_k <= result[later].peak_k }
   }
 
-  @passes_through(gas_k).sorted_by(state => state.peak_k)
-}
-
-// The same states, in the order that the curve passes them.
-fn Curve.passes_through(self, gas_k: F64) -> List<State> {
-  @states.filter(state => state.gas_k == gas_k)
+  @states.filter(state => state.gas_k == gas_k).sorted_by(state => state.peak_k)
 }
 
 // The states of the connected curve alone.
@@ -250,42 +247,9 @@ pub fn Curve.legs(self) -> List<(State, State)> {
 }
 
 // The connected curve's turning points above absolute zero, in the order that it passes them.
-pub fn Curve.turning_points(self) -> List<State> {
-  @connected().filter(state => state.is_turning_point() and state.gas_k > 0.0)
-}
+pub fn Curve.turning_points(self) -> List<State> { states.turning_points(@connected()) }
 
 // Whether the connected curve has a hot state that keeps itself alight however cold the gas is.
 pub fn Curve.survives_any_cooling(self) -> Bool {
   @connected().any(state => state.course == :extinction and state.gas_k <= 0.0)
-}
-
-// States are paired by their order along the curve. Those that use up the reactant all have the
-// same peak, so sorting by that would pair them differently on each mesh.
-fn Curve.agrees_with(self, other: Curve, samples: [F64]) -> Bool {
-  all_match(@turning_points(), other.turning_points(), is_same_turn)
-    and samples.all(
-      gas_k => all_match(@passes_through(gas_k), other.passes_through(gas_k), is_same_state)
-    )
-}
-
-fn all_match(these: [State], those: [State], matches: fn(State, State) -> Bool) -> Bool {
-  if these.size != those.size { return false }
-  for at, state in these {
-    if not matches(state, those[at]) { return false }
-  }
-
-  true
-}
-
-// The margin goes by the hotter of the gas and the pellet, since either may be a tiny fraction of
-// the other.
-fn is_same_turn(a: State, b: State) -> Bool {
-  a.gas_k.is_near(b.gas_k, temperature_tolerance * max(a.gas_k, a.peak_k))
-}
-
-// A yield that's next to nothing beside the reactant used only has to be next to nothing on both.
-fn is_same_state(a: State, b: State) -> Bool {
-  negligible = 1e-7 * a.consumption + F64.smallest_normal()
-  a.peak_k.is_near(b.peak_k, temperature_tolerance * a.peak_k)
-    and a.yield.is_near(b.yield, yield_tolerance * a.yield + negligible)
 }

@@ -1,6 +1,7 @@
 // The reactions, in the solver's units. The conditions at a place are a vector of the reactant and
 // the product, as fractions of the gas's reactant, and the temperature in kelvin. Time is measured
 // in diffusion times, and heat by the rise in temperature that it causes inside the pellet.
+import ./agreement { temperature_tolerance }
 import ./matrices { Matrix, Vector, add, outer_product, scale, zero }
 import ./states { coldest_turn_k }
 import ./studies { Pellet, Reaction, Study }
@@ -40,13 +41,19 @@ fn rate_law(study: Study, reaction: Reaction, consumes: Int, makes: Int? = none)
   RateLaw { consumes, uptake, log_prefactor, activation_k }
 }
 
-// This is 0 if the rate changes by under 0.03% from the coldest temperature given upward, and can
-// only ignite in gas too cold to report, as ignition takes gas below a quarter of this. Such a rate
-// would otherwise be cut off so sharply, just above 0 K, that the curve couldn't be followed there.
+// The activation energy, in kelvin. A tiny one cuts the rate off so sharply, just above 0 K, that
+// the curve couldn't be followed there, so it counts as 0 if no report could tell the difference.
 fn activation_temperature(study: Study, reaction: Reaction) -> F64 {
   kelvin = reaction.activation_kj_per_mol / gas_constant_kj_per_mol_k
   coldest_k = min(study.gas.low_temperature_k, study.reactions.reference_temperature_k)
-  if kelvin < 3e-4 * coldest_k and kelvin / 4.0 < coldest_turn_k { 0.0 } else { kelvin }
+
+  // From `coldest_k` upward, the rate changes by a fraction of about `kelvin / coldest_k`. That's
+  // negligible if it's less than two meshes may differ by.
+  is_steady = kelvin < temperature_tolerance * coldest_k
+
+  // An ignition takes gas below a quarter of the activation temperature.
+  is_ignition_unseen = kelvin / 4.0 < coldest_turn_k
+  if is_steady and is_ignition_unseen { 0.0 } else { kelvin }
 }
 
 pub fn diffusion_time_s(pellet: Pellet) -> F64 {

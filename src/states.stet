@@ -47,6 +47,11 @@ pub fn State.selectivity(self) -> F64? {
   if @consumption >= F64.smallest_normal() { @yield / @consumption } else { none }
 }
 
+// Those that are turning points in gas above absolute zero, in the same order.
+pub fn turning_points(among: [State]) -> List<State> {
+  among.filter(state => state.is_turning_point() and state.gas_k > 0.0)
+}
+
 // The coldest and the hottest gas that some states are in.
 pub fn gas_span(among: [State]) -> (F64, F64) {
   sorted = among.map(state => state.gas_k).sorted()
