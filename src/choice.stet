@@ -1,9 +1,10 @@
 // Compares placements, and chooses the safe one that yields the most.
 import parallel
 import ./cases { Cases }
-import ./curves { Curve, trace_curve }
+import ./curves { Curve }
 import ./each_case { UntracedCase }
 import ./placements { Placement }
+import ./surveys { trace_curve }
 import ./verdicts { Verdict }
 
 // `ignition_k` and `extinction_k` are the gas temperatures of the turning points.

@@ -2,9 +2,10 @@
 // blame the same case when a placement is untraced.
 import system
 import ./cases { Case, Cases }
-import ./curves { Curve, Untraceable, trace_curve }
+import ./curves { Curve, Untraceable }
 import ./placements { Placement }
 import ./studies { Positive, Study }
+import ./surveys { trace_curve }
 import ./verdicts { Verdict }
 
 // The case is only named if there are others.

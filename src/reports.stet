@@ -9,6 +9,7 @@ import ./mesh
 import ./placements { Placement }
 import ./states { State }
 import ./studies { Positive, Study }
+import ./surveys
 import ./verdicts { Verdict }
 
 const yield_legend = "Yield is the product that leaves, in mol per m³ of pellet per second."
@@ -105,10 +106,10 @@ fn trace_report(study: Study, placement: Placement, curve: Curve, verdict: Verdi
 
   // It ends with all the states at each sampled temperature, in the order of their peaks.
   claim result.ends_with(
-    listing(curves.sample_temperatures(study.gas).flat_map(gas_k => curve.states_at(gas_k)), study)
+    listing(surveys.sample_temperatures(study.gas).flat_map(gas_k => curve.states_at(gas_k)), study)
   )
 
-  sampled = curves.sample_temperatures(study.gas).flat_map(gas_k => curve.states_at(gas_k))
+  sampled = surveys.sample_temperatures(study.gas).flat_map(gas_k => curve.states_at(gas_k))
   var sections: List<Text> = [turning_point_section(curve, study)]
   if not curve.loops().is_empty() { sections.push(curve.loops().map(loop_line).join("\n")) }
   sections.push("States across the operating range:")

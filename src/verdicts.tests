@@ -2,6 +2,7 @@
 import ./relaxation { Reference, Solution }
 import ./samples { Dial, is_within, oxidation, placement_of, reaction, sketch, textbook }
 import ./studies { Film, Reaction, Shape }
+import ./surveys { trace_curve }
 
 test "a state may reach the limit, but not pass it, anywhere in the range" {
   gas_k = each(470.0, 500.0, 520.0)
@@ -61,7 +62,7 @@ test "a mean yield that overflows gives no verdict" {
 test "a hot state rejects a placement that never ignites in the range" {
   var study = textbook(:sphere, reaction(0.3, 20.0, 0.8))
   study.pellet.max_temperature_k = 800.0
-  curve = curves.trace_curve(study, placement_of([1]))
+  curve = trace_curve(study, placement_of([1]))
   [cool, _, hot] = curve.states_at(500.0) else panic("expected three states")
   verdict = judge(curve, study)
   expect cool.peak_k < 510.0 and verdict.is_rejected and verdict.hottest == hot
@@ -76,11 +77,11 @@ test "a placement is rejected if it only overheats between two steps" {
   study.metal = samples.budget_of(placement.portions)
   study.gas = Gas { ..study.gas, low_temperature_k: 540.0, high_temperature_k: 580.0 }
 
-  curve = curves.trace_curve(study, placement)
+  curve = trace_curve(study, placement)
   expect judge(curve, study).hottest.gas_k.is_near(558.68, 0.05)
 
   gas_k = each(558.6, 558.8)
-  [nearby] = curves.trace_curve(study, placement, also_at_k: gas_k).states_at(gas_k)
+  [nearby] = trace_curve(study, placement, also_at_k: gas_k).states_at(gas_k)
     else panic("expected one state")
   study.pellet.max_temperature_k = nearby.peak_k
   expect judge(curve, study).is_rejected
@@ -95,7 +96,7 @@ test "the mean yield of a slab with no heat is the mean of Thiele's formula" {
     thiele * thiele.tanh() / 2000.0
   })
 
-  mean = judge(curves.trace_curve(study, placement_of([1])), study).mean_yields
+  mean = judge(trace_curve(study, placement_of([1])), study).mean_yields
   expect is_within(mean.lowest, exact.sum(), 1e-3) and mean.lowest == mean.highest
 }
 
@@ -119,7 +120,7 @@ test "the example's low yield is the mean along relaxation's cool and hot branch
   ignition_k = cool.map(state => state.gas_k).max() else panic("it has states")
   area = area_under(cool, 470.0, ignition_k) + area_under(hot, ignition_k, 520.0)
 
-  curve = curves.trace_curve(oxidation(), placement_of([6, 6, 0, 0, 0, 0]))
+  curve = trace_curve(oxidation(), placement_of([6, 6, 0, 0, 0, 0]))
   expect is_within(judge(curve, oxidation()).mean_yields.lowest, area / 50.0, 3e-3)
 }
 
@@ -157,7 +158,7 @@ test "no state of a safe placement overheats, anywhere in the range" (trial: Tri
   set_time_limit(120s)
   var study = trial.study()
   gas_k = 400.31 + 0.78 * F64(position)
-  traced = curves.trace_curve(study, placement_of(trial.portions()), also_at_k: gas_k)
+  traced = trace_curve(study, placement_of(trial.portions()), also_at_k: gas_k)
   curve = Curve(traced.states.filter(state => state.gas_k != gas_k))
   study.pellet.max_temperature_k = judge(curve, study).hottest.peak_k
   expect not judge(curve, study).is_rejected
@@ -174,7 +175,7 @@ test "no state of a safe placement overheats, anywhere in the range" (trial: Tri
 test "a state at an exact temperature yields no more than the reactant that it uses" {
   var study = textbook(:sphere, reaction(0.08, 20.0, 1.0 / 12.0), layers: 3)
   study.gas = Gas { ..study.gas, low_temperature_k: 400.0, high_temperature_k: 600.0 }
-  for state in curves.trace_curve(study, placement_of([0, 1, 0]), also_at_k: 400.31).states {
+  for state in trace_curve(study, placement_of([0, 1, 0]), also_at_k: 400.31).states {
     expect state.yield <= state.consumption * (1.0 + 1e-9)
   }
 }
@@ -205,7 +206,7 @@ test "a pellet that only absorbs heat is never hotter than its gas, or rejected 
 
   study.gas.high_temperature_k = 400.0 + F64(width_k)
   study.pellet.max_temperature_k = study.gas.high_temperature_k
-  curve = curves.trace_curve(study, placement_of(trial.portions()))
+  curve = trace_curve(study, placement_of(trial.portions()))
   for state in curve.states {
     expect state.peak_k <= state.gas_k
     if study.film is none { expect state.surface_k == state.gas_k }
@@ -228,5 +229,5 @@ test "a pellet that releases any heat is rejected in gas at its limit" (
   study.reactions = studies.Reactions { reference_temperature_k: 500.0, main }
   study.gas.high_temperature_k = 400.0 + F64(width_k)
   study.pellet.max_temperature_k = study.gas.high_temperature_k
-  expect judge(curves.trace_curve(study, placement_of(trial.portions())), study).is_rejected
+  expect judge(trace_curve(study, placement_of(trial.portions())), study).is_rejected
 }
