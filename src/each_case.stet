@@ -54,13 +54,13 @@ pub fn trace(cases: Cases, placement: Placement, gas_k: Positive) -> List<Traced
   claim if succeeds {
     result.size == cases.all.size and every at, case in cases.all {
       identical(result[at].case, case)
-        and trace_curve(case.study, placement, also_at_k: gas_k) returns curve
+        and trace_curve(case.study, placement, asked_k: gas_k) returns curve
         and identical(result[at].curve, curve)
     }
   }
 
   try_in_order(cases, case => {
-    TracedCase { case, curve: trace_curve(case.study, placement, also_at_k: gas_k) }
+    TracedCase { case, curve: trace_curve(case.study, placement, asked_k: gas_k) }
   }).complete()
 }
 

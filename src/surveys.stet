@@ -19,47 +19,49 @@ spec fn passes(found: [State], gas_k: F64) -> Bool {
   any state in found { state.gas_k > gas_k and state.loop_number is none }
 }
 
-spec fn is_never_below_zero(found: [State], gas: Gas, also_at_k: Positive?) -> Bool {
+spec fn is_never_below_zero(found: [State], gas: Gas, asked_k: Positive?) -> Bool {
   every state in found {
-    if gas.low_temperature_k <= state.gas_k <= gas.high_temperature_k or state.gas_k == also_at_k {
+    if gas.low_temperature_k <= state.gas_k <= gas.high_temperature_k or state.gas_k == asked_k {
       state.coldest_k >= 0.0
     }
   }
 }
 
 // The connected curve, and the closed loops that a search at `sample_temperatures` finds. They have
-// exact states at those temperatures, and at `also_at_k`. Within the operating range, that affects
-// neither the meshes nor the search, so asking about one temperature can't change what's found.
-pub fn trace_curve(study: Study, placement: Placement, also_at_k: Positive? = none) -> Curve {
+// exact states at those temperatures, and at `asked_k`, which is the one that `states` was asked
+// about. Within the operating range, that affects neither the meshes nor the search, so asking
+// about one temperature can't change what's found.
+pub fn trace_curve(study: Study, placement: Placement, asked_k: Positive? = none) -> Curve {
   proved require placement.spends(study.metal)
 
   // The curve was followed all the way to its hot end, which is never inside the operating range or
   // short of the temperature that's asked about.
   claim if succeeds {
-    asked_k = also_at_k else study.gas.high_temperature_k
-    passes(result.states, balances.hot_end_k(study.reaching(asked_k)))
-      and passes(result.states, study.gas.high_temperature_k)
-      and passes(result.states, asked_k)
+    passes(result.states, study.gas.high_temperature_k) and match asked_k {
+      some(gas_k) => passes(result.states, balances.hot_end_k(study.reaching(gas_k)))
+        and passes(result.states, gas_k)
+      none => passes(result.states, balances.hot_end_k(study))
+    }
   }
 
   // A curve that was followed is refused just if part of the pellet is below absolute zero, in the
   // operating range or at the temperature that's asked about.
-  claim if succeeds { is_never_below_zero(result.states, study.gas, also_at_k) }
-  claim {
-    survey = Survey(study, placement, also_at_k else study.gas.high_temperature_k)
-    if survey.trace() returns found {
-      succeeds == is_never_below_zero(found.states, study.gas, also_at_k)
-    }
+  claim if succeeds { is_never_below_zero(result.states, study.gas, asked_k) }
+  claim if Survey(study, placement, asked_k).trace() returns found {
+    succeeds == is_never_below_zero(found.states, study.gas, asked_k)
   }
 
-  asked_k = also_at_k else study.gas.high_temperature_k
   curve = Survey(study, placement, asked_k).trace()
-  for state in curve.states {
-    counts = study.gas.operates_at(state.gas_k) or state.gas_k == asked_k
-    if counts and state.coldest_k < 0.0 { fail Untraceable.below_absolute_zero }
-  }
-
+  if is_too_cold_to_exist(curve, study.gas, asked_k) { fail Untraceable.below_absolute_zero }
   curve
+}
+
+// A reaction that absorbs heat and never slows can take a pellet below 0 K, on paper. The curve may
+// begin in far colder gas than the user's, so only the states in the user's gas count.
+fn is_too_cold_to_exist(curve: Curve, gas: Gas, asked_k: Positive?) -> Bool {
+  curve.states.any(state => {
+    state.coldest_k < 0.0 and (gas.operates_at(state.gas_k) or state.gas_k == asked_k)
+  })
 }
 
 // What to trace. The study's range reaches to any temperature that's asked about. Two meshes have
@@ -73,25 +75,28 @@ data Survey {
   marks: List<F64>,
 }
 
-fn Survey.new(study: Study, placement: Placement, asked_k: Positive) -> Survey {
+fn Survey.new(study: Study, placement: Placement, asked_k: Positive?) -> Survey {
   // Within the operating range, every command has the same study and searches in the same places.
-  claim if study.gas.operates_at(asked_k) {
+  claim if asked_k is none or (asked_k is some(gas_k) and study.gas.operates_at(gas_k)) {
     identical(result.study, study)
       and identical(result.samples, sample_temperatures(study.gas))
       and identical(result.searched, sample_temperatures(study.gas))
   }
 
-  stretched = study.reaching(asked_k)
+  stretched = asked_k.map(gas_k => study.reaching(gas_k)) else study
   samples = sample_temperatures(stretched.gas)
-  var searched = sample_temperatures(study.gas)
-  if not study.gas.operates_at(asked_k) { searched.push(asked_k) }
+  var searched = sample_temperatures(study.gas), marks = copy samples
+  for gas_k in searched { marks.push_unique(gas_k) }
+  if asked_k is some(gas_k) {
+    marks.push_unique(gas_k)
+    if not study.gas.operates_at(gas_k) { searched.push(gas_k) }
+  }
 
-  var marks = copy samples
-  for gas_k in searched + [asked_k] { marks.push_unique(gas_k) }
   Survey { study: stretched, placement, samples, searched, marks }
 }
 
-// Halves the cells until that no longer changes the turning points or the states at the samples.
+// Halves the cells until two meshes agree on the connected curve. Then it searches for closed
+// loops, and returns the finer mesh's curve together with those.
 fn Survey.trace(self) -> Curve {
   claim if succeeds { passes(result.states, balances.hot_end_k(@study)) }
 
@@ -146,11 +151,14 @@ fn Survey.find_loops(self, on_curve: [Profile], growth: F64) -> List<State> {
   found
 }
 
+// Halves the cells until two meshes agree on one loop, and returns the finer one's states.
 fn Survey.refine_loop(self, take found: Lap, found_growth: F64) -> List<State> {
   var growth = found_growth, coarse = found
   while growth > finest_growth {
     growth /= 2.0
     fine = coarse.moved_to(@model(growth), @marks)
+
+    // No mesh can mend an overflow, so it's reported as that and not as a disagreement.
     curves.check_finite(coarse.states)
     curves.check_finite(fine.states)
     if meshes_agree(fine.states, coarse.states, @samples) { return fine.states }

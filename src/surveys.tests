@@ -291,7 +291,7 @@ test "asking about a temperature in the range changes neither the curve nor its 
   study.gas.high_temperature_k += 300.0  // It's so wide that the search may pass over a loop.
   gas_k = study.gas.low_temperature_k + 0.01 + 0.23 * F64(position)
   placement = placement_of(drawn.portions())
-  asked = trace_curve(study, placement, also_at_k: gas_k)
+  asked = trace_curve(study, placement, asked_k: gas_k)
   expect asked.states.filter(state => state.gas_k != gas_k) == trace_curve(study, placement).states
 }
 

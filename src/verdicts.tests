@@ -81,8 +81,8 @@ test "a placement is rejected if it only overheats between two steps" {
   expect judge(curve, study).hottest.gas_k.is_near(558.68, 0.05)
 
   gas_k = each(558.6, 558.8)
-  [nearby] = trace_curve(study, placement, also_at_k: gas_k).states_at(gas_k)
-    else panic("expected one state")
+  [nearby] =
+    trace_curve(study, placement, asked_k: gas_k).states_at(gas_k) else panic("expected one state")
   study.pellet.max_temperature_k = nearby.peak_k
   expect judge(curve, study).is_rejected
 }
@@ -158,7 +158,7 @@ test "no state of a safe placement overheats, anywhere in the range" (trial: Tri
   set_time_limit(120s)
   var study = trial.study()
   gas_k = 400.31 + 0.78 * F64(position)
-  traced = trace_curve(study, placement_of(trial.portions()), also_at_k: gas_k)
+  traced = trace_curve(study, placement_of(trial.portions()), asked_k: gas_k)
   curve = Curve(traced.states.filter(state => state.gas_k != gas_k))
   study.pellet.max_temperature_k = judge(curve, study).hottest.peak_k
   expect not judge(curve, study).is_rejected
@@ -175,7 +175,7 @@ test "no state of a safe placement overheats, anywhere in the range" (trial: Tri
 test "a state at an exact temperature yields no more than the reactant that it uses" {
   var study = textbook(:sphere, reaction(0.08, 20.0, 1.0 / 12.0), layers: 3)
   study.gas = Gas { ..study.gas, low_temperature_k: 400.0, high_temperature_k: 600.0 }
-  for state in trace_curve(study, placement_of([0, 1, 0]), also_at_k: 400.31).states {
+  for state in trace_curve(study, placement_of([0, 1, 0]), asked_k: 400.31).states {
     expect state.yield <= state.consumption * (1.0 + 1e-9)
   }
 }
