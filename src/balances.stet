@@ -17,9 +17,26 @@ data Node { portions: F64, resistance: Vector, is_innermost: Bool = false }
 // The study's numbers are each in range, but combine into one that a float can't hold.
 pub data Overflow {}
 
-// It warms the deepest metal, in gas that's held at `gas_k`. `steps` has how much each node's
-// difference from the next one outward changes, for each kelvin that it's turned up.
+// It warms the deepest metal, in gas that's held at `gas_k`, and is off when its setting is that
+// too. `steps` has how much hotter it makes each node than the next one outward, for each kelvin
+// that it's turned up.
 data Heater { gas_k: F64, steps: List<F64> }
+
+fn Heater.new(nodes: [Node], gas_k: F64) -> Heater {
+  var flow = 0.0, rises = List<F64>()
+  for node in nodes {
+    if node.is_innermost { flow += node.portions }
+    rises.push(flow * node.resistance[temperature])
+  }
+
+  // The steps add up to one kelvin, so that the heater alone brings the center to its setting.
+  total = rises.sum()
+  var steps = rises.map(rise => rise / total)
+
+  // `Profile.outside` puts the gas at the setting, so the last step takes that rise back.
+  steps[steps.size - 1] -= 1.0
+  Heater { gas_k, steps }
+}
 
 pub type Model {
   pub readonly study: Study,
@@ -48,22 +65,9 @@ pub fn Model.new(study: Study, placement: Placement, growth: F64) -> Model {
 }
 
 // The same pellet in gas that's held at `gas_k`, with a heater in the inner half of its deepest
-// metal, from where it's less likely to light the metal further out first. In this model,
-// a profile's `gas_k` is the heater's setting: the temperature that the center would have if
-// nothing reacted. So a profile whose `gas_k` is the gas's has the heater off, and fits both
-// models.
-pub fn Model.heated(self, gas_k: F64) -> Model {
-  var flow = 0.0, rises = List<F64>()
-  for node in @nodes {
-    if node.is_innermost { flow += node.portions }
-    rises.push(flow * node.resistance[temperature])
-  }
-
-  total = rises.sum()
-  var steps = rises.map(rise => rise / total)
-  steps[steps.size - 1] -= 1.0  // This takes back the rise of the gas beyond the last node.
-  Model { ..self, heater: Heater { gas_k, steps } }
-}
+// metal, from where it's less likely to light the metal further out first. A profile whose setting
+// is `gas_k` has the heater off, and fits both models.
+pub fn Model.heated(self, gas_k: F64) -> Model { Model { ..self, heater: Heater(@nodes, gas_k) } }
 
 fn film_resistance(study: Study) -> Vector {
   film = study.film else return zero
@@ -131,10 +135,10 @@ pub fn Model.e_folding_k(self, kelvin: F64) -> F64 {
   kelvin * kelvin / steepest_activation_k(@laws)
 }
 
-// A pellet at the gas's temperature, with nothing in it yet. Nothing reacts there, so linearizing
+// A pellet that's all at the setting, with nothing in it yet. Nothing reacts there, so linearizing
 // about it gives the balances with every rate constant held at that temperature.
-pub fn Model.empty_profile(self, gas_k: F64) -> Profile {
-  Profile { gas_k, nodes: List.filled(@nodes.size, [0.0, 0.0, gas_k]) }
+pub fn Model.empty_profile(self, setting_k: F64) -> Profile {
+  Profile { setting_k, nodes: List.filled(@nodes.size, [0.0, 0.0, setting_k]) }
 }
 
 // A guess on this mesh, from a profile on another mesh of the same pellet.
@@ -150,7 +154,7 @@ pub fn Model.interpolate(self, profile: Profile, from: Model) -> Profile {
     )
   })
 
-  Profile { gas_k: profile.gas_k, nodes }
+  Profile { setting_k: profile.setting_k, nodes }
 }
 
 // Each node's resistance to the surface. By that measure, a profile is straight across empty
@@ -164,11 +168,13 @@ fn Model.depths(self) -> List<F64> {
   depths
 }
 
-// The solutions of the linearized balances, one for each gas temperature. `orientation` is the sign
-// of their determinant, which changes at each turning point.
+// The solutions of the linearized balances, one for each setting. `through` is the one at the
+// guess's setting, and `per_kelvin` is how it changes with that. `orientation` is the sign of their
+// determinant, which changes at each turning point.
 pub data Line { through: Profile, per_kelvin: Profile, orientation: F64 }
 
-// A node's correction is `gain × (the next node's correction - drop)`.
+// A node's correction is `gain × (the next node's correction - drop)`. `drop_per_kelvin` is how
+// `drop` changes with the setting.
 data Link { gain: Matrix, drop: Vector, drop_per_kelvin: Vector }
 
 // Solves the balances, linearized about `guess`, which is one step of Newton's method. Folding the
@@ -188,9 +194,13 @@ pub fn Model.solve_near(self, guess: Profile) -> Line {
     orientation *= loss.determinant().sign()
     inside.slope = inside.slope.times(gain)
 
+    // Gas only acts on the last node, but a heater's flow crosses every link outside it. So it adds
+    // its step to this link's drop, and the setting reaches the drop in two ways: by that step, and
+    // by what the nodes inside take up as they warm. The last line carries that uptake outward, as
+    // `extra_flow` does for the drop itself.
     var drop_per_kelvin = zero
     if @heater is some(heater) {
-      drop[temperature] -= heater.steps[at] * (guess.gas_k - heater.gas_k)
+      drop[temperature] -= heater.steps[at] * (guess.setting_k - heater.gas_k)
       drop_per_kelvin = multiply_each(node.resistance, flow_per_kelvin)
       drop_per_kelvin[temperature] -= heater.steps[at]
       flow_per_kelvin = subtract(flow_per_kelvin, inside.slope.apply(drop_per_kelvin))
@@ -201,7 +211,7 @@ pub fn Model.solve_near(self, guess: Profile) -> Line {
   }
 
   var through = copy guess
-  var per_kelvin = Profile { gas_k: 1.0, nodes: List.filled(links.size, zero) }
+  var per_kelvin = Profile { setting_k: 1.0, nodes: List.filled(links.size, zero) }
   var correction = zero, response: Vector = [0.0, 0.0, 1.0]
   for at, link in reverse links {
     correction = link.gain.apply(subtract(correction, link.drop))
@@ -231,7 +241,7 @@ pub fn Model.summarize(self, profile: Profile, course: Course) -> State {
   mol_per_m3_s = @study.gas.reactant_mol_per_m3 / kinetics.diffusion_time_s(@study.pellet)
   State {
     course,
-    gas_k: profile.gas_k,
+    gas_k: @heater?.gas_k else profile.setting_k,
     surface_k: profile.nodes[surface][temperature],
     peak_k: profile.peak_k(),
     coldest_k: profile.coldest_k(),

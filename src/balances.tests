@@ -66,7 +66,7 @@ test "with no reaction, a heater brings the center to its setting, and leaves th
 
   // The heater fills the inner quarter, so the slab resists 7/8 as much as the film does.
   state = heated.summarize(profile, :forward)
-  expect state.peak_k.is_near(600.0, 1e-9)
+  expect state.gas_k == 500.0 and state.peak_k.is_near(600.0, 1e-9)
   expect state.surface_k.is_near(500.0 + 100.0 * 8.0 / 15.0, 0.2)
 }
 

@@ -1,5 +1,6 @@
-// Follows the curve of steady states by pseudo-arclength continuation. The gas temperature is one
-// more unknown, so the curve can turn back on itself.
+// Follows the curve of steady states by pseudo-arclength continuation. A profile's setting is one
+// more unknown, so the curve can turn back on itself. That setting is the gas temperature, except
+// in `heat_from`.
 import ./balances { Line, Model }
 import ./kinetics { product, reactant, temperature }
 import ./profiles { Profile }
@@ -35,16 +36,18 @@ data Point { profile: Profile, tangent: Profile }
 // A point within a step. Its distance is measured along the tangent at the step's start.
 data Stop { distance: F64, point: Point }
 
-// A steady state in full, and the gas that it's reported in. At a mark that's the mark itself,
-// which the profile's own gas only comes very near to.
-data Waypoint { profile: Profile, course: Course, gas_k: F64 }
+// A steady state in full, and the setting that it's reported at. At a mark that's the mark itself,
+// which the profile's own setting only comes very near to.
+data Waypoint { profile: Profile, course: Course, setting_k: F64 }
 
+// It has to summarize first. Shifting the profile would work out the rates at temperatures that its
+// concentrations don't belong to, and the yield could then be more than the reactant that's used.
 fn Waypoint.state(self, model: Model) -> State {
-  model.summarize(@profile, @course).shifted_to(@gas_k)
+  model.summarize(@profile, @course).shifted_to(@setting_k)
 }
 
-// The profile, as a place for a search in exactly that gas to start from.
-fn Waypoint.seed(self) -> Profile { Profile { ..@profile, gas_k: @gas_k } }
+// The profile, as a place for a search at exactly that setting to start from.
+fn Waypoint.seed(self) -> Profile { Profile { ..@profile, setting_k: @setting_k } }
 
 // The states in the order that they were passed. Those at the marks are also kept in full.
 pub data Trail { states: List<State> = [], marked: List<Profile> = [] }
@@ -53,13 +56,13 @@ fn Trail.extend(edit self, model: Model, passed: [Waypoint], marks: [F64]) {
   // No state that was passed is dropped.
   claim every waypoint in passed {
     any state in @states {
-      identical(state.gas_k, waypoint.gas_k) and state.loop_number is none
+      identical(state.gas_k, waypoint.setting_k) and state.loop_number is none
     }
   }
 
   @states.append(passed.map(waypoint => waypoint.state(model)))
   for waypoint in passed {
-    if marks.has(waypoint.gas_k) { @marked.push(waypoint.seed()) }
+    if marks.has(waypoint.setting_k) { @marked.push(waypoint.seed()) }
   }
 }
 
@@ -75,14 +78,14 @@ pub fn follow(model: Model, end_k: F64, marks: [F64]) -> Trail {
   var here = Stop { distance: F64.infinity(), point: first_point(model) }, trail = Trail {}
   trail.extend(model, [here.point.waypoint()], marks)
   for _ in 0..max_steps {
-    if here.point.profile.gas_k > end_k { return trail }
+    if here.point.profile.setting_k > end_k { return trail }
 
     next = step_from(model, here, :careful)
     trail.extend(model, waypoints_within(model, here.point, next, marks), marks)
     here = next
   }
 
-  fail Stalled { gas_k: here.point.profile.gas_k }
+  fail Stalled { gas_k: here.point.profile.setting_k }
 }
 
 // Follows the closed loop through a steady state once round, and finds the same kinds of state as
@@ -93,7 +96,7 @@ pub fn go_round(model: Model, seed: Profile, end_k: F64, marks: [F64]) -> Trail 
   var here = step_from(model, start_at(model, seed), :careful), trail = Trail {}
   home = copy here.point
   for _ in 0..max_steps {
-    if here.point.profile.gas_k > end_k { break }
+    if here.point.profile.setting_k > end_k { break }
 
     next = step_from(model, here, :careful)
     if return_within(model, here.point, next, home) is some(last) {
@@ -105,12 +108,13 @@ pub fn go_round(model: Model, seed: Profile, end_k: F64, marks: [F64]) -> Trail 
     here = next
   }
 
-  fail Stalled { gas_k: here.point.profile.gas_k }
+  fail Stalled { gas_k: here.point.profile.setting_k }
 }
 
 // The steady state nearest to a guess, which may be in slightly different gas.
 pub fn settle(model: Model, guess: Profile) -> Profile {
-  point = advance(model, start_at(model, guess).point, 0.0) else fail Stalled { gas_k: guess.gas_k }
+  point = advance(model, start_at(model, guess).point, 0.0)
+    else fail Stalled { gas_k: guess.setting_k }
   point.profile
 }
 
@@ -139,19 +143,20 @@ pub fn is_same_place(model: Model, a: Profile, b: Profile) -> Bool {
 // that metal ignites, the heater has to be turned back down, so this returns each other steady
 // state that it passes with the heater just off. If it can't go on, it returns those found so far.
 pub fn heat_from(model: Model, start: Profile, end_k: F64) -> List<Profile> {
-  heated = model.heated(start.gas_k)
+  // The gas stays as it is at the start, so the heater is off whenever it's back at that setting.
+  off_k = start.setting_k
+  heated = model.heated(off_k)
   var here = start_at(heated, start), found = List<Profile>()
   for _ in 0..max_heater_steps {
-    if here.point.profile.gas_k > end_k { break }
+    if here.point.profile.setting_k > end_k { break }
 
     next = step_from(heated, here, :brisk) catch _ { break }
 
     // Most steps are too far from the heater being off to be worth searching.
-    if (here.point.profile.gas_k - start.gas_k).abs() < 2.0 * next.distance {
-      passed = waypoints_within(heated, here.point, next, [start.gas_k]) catch _ { break }
-      found.append(
-        passed.filter(waypoint => waypoint.gas_k == start.gas_k).map(waypoint => waypoint.seed())
-      )
+    if (here.point.profile.setting_k - off_k).abs() < 2.0 * next.distance {
+      passed = waypoints_within(heated, here.point, next, [off_k]) catch _ { break }
+      when_off = passed.filter(waypoint => waypoint.setting_k == off_k)
+      found.append(when_off.map(waypoint => waypoint.seed()))
     }
 
     here = next
@@ -179,13 +184,13 @@ fn step_from(model: Model, here: Stop, pace: Pace) -> Stop {
     distance /= 2.0
   }
 
-  fail Stalled { gas_k: from.profile.gas_k }
+  fail Stalled { gas_k: from.profile.setting_k }
 }
 
 fn first_point(model: Model) -> Point {
   gas_k = model.cold_end_k()
   profile = model.empty_profile(gas_k)
-  gas_alone = Profile { ..profile.scaled(0.0), gas_k: 1.0 }
+  gas_alone = Profile { ..profile.scaled(0.0), setting_k: 1.0 }
   advance(model, Point { profile, tangent: gas_alone }, 0.0) else fail Stalled { gas_k }
 }
 
@@ -195,7 +200,7 @@ fn stride_k(model: Model, profile: Profile, pace: Pace) -> F64 {
   peak_k = profile.peak_k()
 
   // In gas far below 0 K, the nodes that move the most are those where nothing reacts.
-  frozen_k = max(peak_k, -profile.gas_k) / 100.0
+  frozen_k = max(peak_k, -profile.setting_k) / 100.0
   pace.rate_change * min(max(model.e_folding_k(peak_k), frozen_k), peak_k / 2.0)
 }
 
@@ -221,7 +226,7 @@ fn stop_at(model: Model, from: Point, distance: F64) -> Stop? {
 fn has_converged(before: Profile, after: Profile) -> Bool {
   change = after.minus(before)
   max(change.largest(reactant), change.largest(product)) < newton_tolerance
-    and max(change.largest(temperature), change.gas_k.abs()) < newton_tolerance * after.peak_k()
+    and max(change.largest(temperature), change.setting_k.abs()) < newton_tolerance * after.peak_k()
 }
 
 // The determinant says which way is onward, so a step that jumps to a neighboring branch shows up
@@ -236,20 +241,20 @@ fn is_smooth_step(from: Point, to: Point, stride: F64, pace: Pace) -> Bool {
   chord.largest(temperature) <= 1.5 * stride
     and from.tangent.dot(to.tangent) >= pace.least_alignment
     and from.tangent.dot(chord) >= pace.least_alignment * length
-    and (length < 1e-3 * stride or not may_hide_turns(from, to, chord.gas_k / length))
+    and (length < 1e-3 * stride or not may_hide_turns(from, to, chord.setting_k / length))
 }
 
 // An ignition and an extinction that are close together leave both ends of a step heading the same
 // way. A cubic through the ends can only turn if a slope there is over three times the mean slope.
 fn may_hide_turns(from: Point, to: Point, mean_slope: F64) -> Bool {
-  from.course() == to.course()
-    and [from.tangent.gas_k, to.tangent.gas_k].any(slope => not (0.0 <= slope / mean_slope <= 2.5))
+  slopes = [from.tangent.setting_k, to.tangent.setting_k]
+  from.course() == to.course() and slopes.any(slope => not (0.0 <= slope / mean_slope <= 2.5))
 }
 
 // Returns the notable states that a step passes, in order, and then the state at its end.
 fn waypoints_within(model: Model, from: Point, end: Stop, marks: [F64]) -> List<Waypoint> {
   claim if succeeds {
-    any waypoint in result { identical(waypoint.gas_k, end.point.profile.gas_k) }
+    any waypoint in result { identical(waypoint.setting_k, end.point.profile.setting_k) }
   }
 
   start = Stop { distance: 0.0, point: from }
@@ -257,7 +262,7 @@ fn waypoints_within(model: Model, from: Point, end: Stop, marks: [F64]) -> List<
   if from.course() == end.point.course() {
     found.append(crossings(model, from, start, end, marks))
   } else {
-    turn = locate(model, from, start, end, point => point.tangent.gas_k)
+    turn = locate(model, from, start, end, point => point.tangent.setting_k)
     course: Course = if from.course() == :forward { :ignition } else { :extinction }
     found.append(crossings(model, from, start, turn, marks))
     found.push((turn.distance, Waypoint { ..turn.point.waypoint(), course }))
@@ -282,10 +287,10 @@ fn crossings(
   far: Stop,
   marks: [F64],
 ) -> List<(F64, Waypoint)> {
-  (near_k, far_k) = (near.point.profile.gas_k, far.point.profile.gas_k)
+  (near_k, far_k) = (near.point.profile.setting_k, far.point.profile.setting_k)
   marks.filter(mark => min(near_k, far_k) < mark < max(near_k, far_k)).map(mark => {
-    stop = locate(model, from, near, far, point => point.profile.gas_k - mark)
-    (stop.distance, Waypoint { ..stop.point.waypoint(), gas_k: mark })
+    stop = locate(model, from, near, far, point => point.profile.setting_k - mark)
+    (stop.distance, Waypoint { ..stop.point.waypoint(), setting_k: mark })
   })
 }
 
@@ -315,15 +320,15 @@ fn locate(model: Model, from: Point, near: Stop, far: Stop, measure: fn(Point) -
     newer_value = value
   }
 
-  fail Stalled { gas_k: from.profile.gas_k }
+  fail Stalled { gas_k: from.profile.setting_k }
 }
 
 fn Point.course(self) -> Course {
-  if @tangent.gas_k > 0.0 { :forward } else { :backward }
+  if @tangent.setting_k > 0.0 { :forward } else { :backward }
 }
 
 fn Point.peak_slope(self) -> F64 { @tangent.nodes[@profile.hottest_node()][temperature] }
 
 fn Point.waypoint(self) -> Waypoint {
-  Waypoint { profile: @profile, course: @course(), gas_k: @profile.gas_k }
+  Waypoint { profile: @profile, course: @course(), setting_k: @profile.setting_k }
 }

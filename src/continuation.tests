@@ -19,7 +19,7 @@ test "each shape ignites at Frank-Kamenetskii's critical number" {
     point = advance(model, point, 0.1) else panic("a short step")
   }
 
-  warmth = point.profile.gas_k / 500.0
+  warmth = point.profile.setting_k / 500.0
   number = 2.0 * (200.0 - 200.0 / warmth).exp() / (warmth * warmth)
   expect is_within(number, 1.006 * critical, 0.002)
 }
@@ -196,7 +196,7 @@ test "a loop is gone round just once, from either of its sides" {
     expect lap.states.count(state => state.course == course) == 1
   }
 
-  expect lap.marked.map(profile => profile.gas_k).sorted() == [600.0, 600.0, 640.0, 640.0]
+  expect lap.marked.map(profile => profile.setting_k).sorted() == [600.0, 600.0, 640.0, 640.0]
   expect lap.marked.count(profile => is_same_place(model, profile, seed)) == 1
 }
 
@@ -210,6 +210,6 @@ test "a state on a loop is found again on a finer mesh" {
   (coarse, fine) = (looped_model(0.4), looped_model(0.2))
   side = each(0, 1)
   carried = settle(fine, fine.interpolate(loop_seeds(coarse)[side], from: coarse))
-  expect carried.gas_k.is_near(640.0, 1.0)
+  expect carried.setting_k.is_near(640.0, 1.0)
   expect carried.peak_k().is_near([1124.8, 1024.5][side], 2.0)
 }

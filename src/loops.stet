@@ -14,15 +14,15 @@ pub data Lap { model: Model, seed: Profile, states: List<State>, marked: List<Pr
 pub fn search(model: Model, on_curve: [Profile], searched: [F64], marks: [F64]) -> List<Lap> {
   var known = copy on_curve, laps = List<Lap>()
   for gas_k in searched {
-    first = on_curve.first_where(profile => profile.gas_k == gas_k)
+    first = on_curve.first_where(profile => profile.setting_k == gas_k)
       else panic("the curve passes every mark")
     hottest_k = gas_k + balances.greatest_rise_k(model.study)
     for seed in continuation.heat_from(model, first, hottest_k) {
-      if known.any(
-        profile => profile.gas_k == gas_k and continuation.is_same_place(model, seed, profile)
-      ) {
-        continue
-      }
+      is_known = known.any(profile => {
+        profile.setting_k == gas_k and continuation.is_same_place(model, seed, profile)
+      })
+
+      if is_known { continue }
 
       lap = Lap(model, seed, marks)
       known.extend(lap.marked)

@@ -1,18 +1,23 @@
 import ./kinetics { temperature }
 import ./matrices { Vector, add, scale }
 
-// The gas temperature, and the conditions at each node from the center to the surface. It also
-// serves for a direction in which they all change.
-pub data Profile { gas_k: F64, nodes: List<Vector> }
+// The conditions at each node from the center to the surface, and the setting that they're for. It
+// also serves for a direction in which they all change.
+//
+// The *setting* is the one temperature that's varied from outside, and is what the center's would
+// be if nothing reacted. Usually it's the gas's. In a heated model the gas is held still, and it's
+// the heater's.
+pub data Profile { setting_k: F64, nodes: List<Vector> }
 
-// The conditions at the next node outward, or else in the gas, which holds no product.
+// The conditions at the next node outward, or else in gas at the setting, which holds no product. A
+// heater makes up for its own gas being at another temperature.
 pub fn Profile.outside(self, node: Int) -> Vector {
-  if node + 1 < @nodes.size { @nodes[node + 1] } else { [1.0, 0.0, @gas_k] }
+  if node + 1 < @nodes.size { @nodes[node + 1] } else { [1.0, 0.0, @setting_k] }
 }
 
 pub fn Profile.moved(self, direction: Profile, distance: F64) -> Profile {
   Profile {
-    gas_k: @gas_k + direction.gas_k * distance,
+    setting_k: @setting_k + direction.setting_k * distance,
     nodes: List.filled_by(@nodes.size, at => add(@nodes[at], scale(direction.nodes[at], distance))),
   }
 }
@@ -20,14 +25,14 @@ pub fn Profile.moved(self, direction: Profile, distance: F64) -> Profile {
 pub fn Profile.minus(self, other: Profile) -> Profile { @moved(other, -1.0) }
 
 pub fn Profile.scaled(self, factor: F64) -> Profile {
-  Profile { gas_k: @gas_k * factor, nodes: @nodes.map(node => scale(node, factor)) }
+  Profile { setting_k: @setting_k * factor, nodes: @nodes.map(node => scale(node, factor)) }
 }
 
 // Lengths and angles go by temperatures alone, since those determine the concentrations.
 pub fn Profile.dot(self, other: Profile) -> F64 {
   var total = 0.0
   for at, node in @nodes { total += node[temperature] * other.nodes[at][temperature] }
-  @gas_k * other.gas_k + total / F64(@nodes.size)
+  @setting_k * other.setting_k + total / F64(@nodes.size)
 }
 
 pub fn Profile.length(self) -> F64 { @dot(self).sqrt() }
@@ -54,5 +59,5 @@ pub fn Profile.coldest_k(self) -> F64 {
 
 test "a broken profile doesn't pass for a small one" {
   nodes: List<Vector> = [[1.0; 3], [F64.nan(); 3], [2.0; 3]]
-  expect Profile { gas_k: 0.0, nodes }.largest(temperature).is_nan()
+  expect Profile { setting_k: 0.0, nodes }.largest(temperature).is_nan()
 }
