@@ -58,6 +58,10 @@ fn read_cases(file: cli.File, picked: cli.AnyText?) -> Cases {
   if picked is some(name) { all.pick(name.text()) } else { all }
 }
 
+// Every report is printed here, under its heading. The CSV isn't, since it has to begin with its
+// columns' names.
+fn print_report(cases: Cases, report: Str) { Console.print(reports.heading(cases) + report) }
+
 spec fn is_as_asked(compared: [Placement], written: [Text], metal: Metal) -> Bool {
   if written.is_empty() {
     return placements.bands(metal) returns bands and compared == bands
@@ -95,7 +99,7 @@ fn choose_placement(cases: Cases, written_placements: [Text]) -> Exit {
 
   candidates = choice.assess_all(cases, compared)
   chosen = choice.choose(candidates)
-  Console.print(reports.heading(cases) + reports.choice_report(cases, candidates, chosen))
+  print_report(cases, reports.choice_report(cases, candidates, chosen))
   if candidates.any(candidate => candidate.untraced is not none) { return :untraced }
   if chosen is none { :rejected } else { :success }
 }
@@ -109,9 +113,9 @@ fn trace_placement(cases: Cases, written_placement: Str, options: TraceOptions) 
         == (if judged.any(one => one.verdict.is_rejected) { Exit.rejected } else { Exit.success })
       and io.printed()
         == if options.csv {
-          "{reports.overall_csv(judged)}\n"
+          "{reports.trace_csv(cases, judged)}\n"
         } else {
-          "{reports.heading(cases)}{reports.overall_report(placement, judged)}\n"
+          "{reports.heading(cases)}{reports.trace_report(cases, placement, judged)}\n"
         }
   }
 
@@ -120,9 +124,9 @@ fn trace_placement(cases: Cases, written_placement: Str, options: TraceOptions) 
   placement = placements.parse(written_placement, cases.metal)
   judged = each_case.judge(cases, placement).complete()
   if options.csv {
-    Console.print(reports.overall_csv(judged))
+    Console.print(reports.trace_csv(cases, judged))
   } else {
-    Console.print(reports.heading(cases) + reports.overall_report(placement, judged))
+    print_report(cases, reports.trace_report(cases, placement, judged))
   }
 
   if judged.any(one => one.verdict.is_rejected) { :rejected } else { :success }
@@ -134,14 +138,14 @@ fn list_states(cases: Cases, written_placement: Str, gas_k: Positive) -> Exit {
     placements.parse(written_placement, cases.metal) returns placement
       and each_case.trace(cases, placement, gas_k) returns traced
       and io.printed()
-        == "{reports.heading(cases)}{reports.states_report(placement, traced, gas_k)}\n"
+        == "{reports.heading(cases)}{reports.states_report(cases, placement, traced, gas_k)}\n"
   }
 
   claim if fails { Console.print never called }
 
   placement = placements.parse(written_placement, cases.metal)
   traced = each_case.trace(cases, placement, gas_k)
-  Console.print(reports.heading(cases) + reports.states_report(placement, traced, gas_k))
+  print_report(cases, reports.states_report(cases, placement, traced, gas_k))
   :success
 }
 

@@ -1,7 +1,7 @@
 // The text that each command prints.
 import printf
 import unicode
-import ./cases { Cases }
+import ./cases { Case, Cases }
 import ./choice { Candidate, Choice, Findings }
 import ./curves { Curve }
 import ./each_case { JudgedCase, TracedCase }
@@ -16,40 +16,35 @@ const yield_legend = "Yield is the product that leaves, in mol per m³ of pellet
 
 // What goes above a report, which is nothing unless its case was picked by name.
 pub fn heading(cases: Cases) -> Text {
-  if cases.is_picked { "Case: {cases.all[0].name}\n" } else { "" }
+  if cases.is_picked { case_line(cases.all[0]) } else { "" }
 }
 
-pub fn states_report(placement: Placement, traced: [TracedCase], gas_k: F64) -> Text {
+fn case_line(case: Case) -> Text { "Case: {case.name}\n" }
+
+pub fn states_report(cases: Cases, placement: Placement, traced: [TracedCase], gas_k: F64) -> Text {
   // Each case has a section, in order, and nothing else comes before the legend.
-  claim result == "{states_sections(placement, traced, gas_k).join("\n")}\n{yield_legend}"
+  claim result
+    == "{traced.map(one => case_states(cases, placement, one, gas_k)).join("\n")}\n{yield_legend}"
 
-  "{states_sections(placement, traced, gas_k).join("\n")}\n{yield_legend}"
+  sections = traced.map(one => case_states(cases, placement, one, gas_k))
+  "{sections.join("\n")}\n{yield_legend}"
 }
 
-fn states_sections(placement: Placement, traced: [TracedCase], gas_k: F64) -> List<Text> {
-  claim result.size == traced.size
-  claim every at, one in traced {
-    result[at].ends_with(state_table(one.curve.states_at(gas_k), one.case.study))
-  }
+// One case's states in gas at `gas_k`, under its name if there are other cases.
+fn case_states(cases: Cases, placement: Placement, traced: TracedCase, gas_k: F64) -> Text {
+  claim result.ends_with(state_table(traced.curve.states_at(gas_k), traced.case.study))
 
-  traced.map(one => {
-    title = if traced.size > 1 { "Case: {one.case.name}\n" } else { "" }
-    "{title}{states_section(one.case.study, placement, one.curve, gas_k)}"
-  })
-}
-
-fn states_section(study: Study, placement: Placement, curve: Curve, gas_k: F64) -> Text {
-  claim result.ends_with(state_table(curve.states_at(gas_k), study))
-
-  found = curve.states_at(gas_k)
+  (study, found) = (traced.case.study, traced.curve.states_at(gas_k))
+  title = if cases.has_upsets() { case_line(traced.case) } else { "" }
   aside = if study.gas.operates_at(gas_k) { "" } else { ", which is outside the operating range" }
   count = found.size.with_noun("steady state")
-  "Placement {placement}: found {count} in gas at {gas_k} K{aside}.\n\n{state_table(found, study)}"
+  summary = "Placement {placement}: found {count} in gas at {gas_k} K{aside}."
+  "{title}{summary}\n\n{state_table(found, study)}"
 }
 
 // One case has just its own report. Several have the verdict over them all, a table, and the worst
 // one's report.
-pub fn overall_report(placement: Placement, judged: [JudgedCase]) -> Text {
+pub fn trace_report(cases: Cases, placement: Placement, judged: [JudgedCase]) -> Text {
   require not judged.is_empty()
   claim if any one in judged { one.verdict.is_rejected } {
     result.starts_with("Placement {placement} is rejected ")
@@ -58,12 +53,12 @@ pub fn overall_report(placement: Placement, judged: [JudgedCase]) -> Text {
   }
 
   claim if worst_of(judged) returns worst {
-    result.ends_with(trace_report(worst.case.study, placement, worst.curve, worst.verdict))
+    result.ends_with(case_report(worst.case.study, placement, worst.curve, worst.verdict))
   }
 
   worst = worst_of(judged)
-  report = trace_report(worst.case.study, placement, worst.curve, worst.verdict)
-  if judged.size == 1 { return report }
+  report = case_report(worst.case.study, placement, worst.curve, worst.verdict)
+  if not cases.has_upsets() { return report }
 
   overall = overall_verdict(placement, judged)
   "{overall}\n\n{case_table(judged)}\nWorst case: {worst.case.name}\n{report}"
@@ -85,10 +80,13 @@ fn overall_verdict(placement: Placement, judged: [JudgedCase]) -> Text {
 }
 
 fn case_table(judged: [JudgedCase]) -> Text {
-  headings: List<Text> = ["case", "verdict", "limit K", "margin K"]
-  var rows: List<List<Text>> = [headings + figure_headings]
-  rows.append(judged.map(case_row))
-  unicode.format_table(rows, [:left, :left, :right, :right, :right, :right, :right, :right, :right])
+  columns: List<Column> = [
+    ("case", :left),
+    ("verdict", :left),
+    ("limit K", :right),
+    ("margin K", :right),
+  ]
+  table_of(columns + figure_columns, judged.map(case_row))
 }
 
 fn case_row(judged: JudgedCase) -> List<Text> {
@@ -101,26 +99,22 @@ fn case_row(judged: JudgedCase) -> List<Text> {
   row + figure_cells(Findings(judged.curve, judged.verdict))
 }
 
-fn trace_report(study: Study, placement: Placement, curve: Curve, verdict: Verdict) -> Text {
+// One case's verdict, turning points, loops and states.
+fn case_report(study: Study, placement: Placement, curve: Curve, verdict: Verdict) -> Text {
   claim result.starts_with(verdict_summary(study, placement, verdict))
 
   // It ends with all the states at each sampled temperature, in the order of their peaks.
-  claim result.ends_with(
-    listing(surveys.sample_temperatures(study.gas).flat_map(gas_k => curve.states_at(gas_k)), study)
-  )
+  claim {
+    listed = surveys.sample_temperatures(study.gas).flat_map(gas_k => curve.states_at(gas_k))
+    result.ends_with("{state_table(listed, study)}\n{yield_legend}")
+  }
 
   sampled = surveys.sample_temperatures(study.gas).flat_map(gas_k => curve.states_at(gas_k))
   var sections: List<Text> = [turning_point_section(curve, study)]
   if not curve.loops().is_empty() { sections.push(curve.loops().map(loop_line).join("\n")) }
   sections.push("States across the operating range:")
   middle = paragraphs(sections)
-  "{verdict_summary(study, placement, verdict)}\n\n{middle}\n{listing(sampled, study)}"
-}
-
-fn listing(listed: [State], study: Study) -> Text {
-  claim result.starts_with(state_table(listed, study))
-
-  "{state_table(listed, study)}\n{yield_legend}"
+  "{verdict_summary(study, placement, verdict)}\n\n{middle}\n{state_table(sampled, study)}\n{yield_legend}"
 }
 
 fn verdict_summary(study: Study, placement: Placement, verdict: Verdict) -> Text {
@@ -168,8 +162,8 @@ fn loop_line(round: [State]) -> Text {
 const csv_headings = "gas_k,surface_k,peak_k,yield_mol_per_m3_s,consumption_mol_per_m3_s,course"
 
 // Each case's rows in turn. If there are several cases, a last column names them.
-pub fn overall_csv(judged: [JudgedCase]) -> Text {
-  if judged is [only] { return curve_csv(only.curve) }
+pub fn trace_csv(cases: Cases, judged: [JudgedCase]) -> Text {
+  if not cases.has_upsets() { return curve_csv(judged[0].curve) }
 
   var text = "{csv_headings},case"
   for one in judged { text.add(csv_rows(one.curve, ending: ",{one.case.name}")) }
@@ -265,17 +259,12 @@ fn candidate_table(candidates: [Candidate], cases: Cases) -> Text {
       and every at, candidate in candidates { rows[at + 1] == candidate_row(candidate, cases) }
   }
 
-  var headings: List<Text> = ["placement", "depth mm", "verdict"]
-  var alignments: List<unicode.Align> = [:left, :left, :left]
+  var columns: List<Column> = [("placement", :left), ("depth mm", :left), ("verdict", :left)]
   if cases.has_upsets() {
-    headings.append(["worst case", "margin K"])
-    alignments.append([:left, :right])
+    columns.append([("worst case", :left), ("margin K", :right)])
   }
 
-  alignments.grow_by(figure_headings.size, :right)
-  var rows: List<List<Text>> = [headings + figure_headings]
-  rows.append(candidates.map(candidate => candidate_row(candidate, cases)))
-  unicode.format_table(rows, alignments)
+  table_of(columns + figure_columns, candidates.map(candidate => candidate_row(candidate, cases)))
 }
 
 fn candidate_row(candidate: Candidate, cases: Cases) -> List<Text> {
@@ -296,8 +285,20 @@ fn candidate_row(candidate: Candidate, cases: Cases) -> List<Text> {
   row + figure_cells(by_case[0])
 }
 
-const figure_headings: List<Text> = [
-  "low yield", "high yield", "peak K", "ignition K", "extinction K",
+// A heading, and how the cells below it are aligned.
+type Column = (Text, unicode.Align)
+
+fn table_of(columns: [Column], take rows: List<List<Text>>) -> Text {
+  headings = columns.map(((heading, _)) => heading)
+  unicode.format_table([headings] + rows, columns.map(((_, alignment)) => alignment))
+}
+
+const figure_columns: List<Column> = [
+  ("low yield", :right),
+  ("high yield", :right),
+  ("peak K", :right),
+  ("ignition K", :right),
+  ("extinction K", :right),
 ]
 
 fn figure_cells(findings: Findings) -> List<Text> {
@@ -347,10 +348,17 @@ fn state_table(listed: [State], study: Study) -> Text {
       and every at, state in listed { rows[at + 1] == state_row(state, study) }
   }
 
-  var rows: List<List<Text>> = [["gas K", "surface K", "peak K", "yield", "selectivity"]]
-  rows.append(listed.map(state => state_row(state, study)))
-  unicode.format_table(rows, [:right, :right, :right, :right, :right])
+  table_of(state_columns, listed.map(state => state_row(state, study)))
 }
+
+// The remarks come after these, with no heading.
+const state_columns: List<Column> = [
+  ("gas K", :right),
+  ("surface K", :right),
+  ("peak K", :right),
+  ("yield", :right),
+  ("selectivity", :right),
+]
 
 fn state_row(state: State, study: Study) -> List<Text> {
   [

@@ -27,7 +27,7 @@ test "trace shows every turning point, and every state by its peak and not its p
   study.gas.low_temperature_k = 500.0
   study.gas.high_temperature_k = 500.0
   verdict = verdicts.judge(tangled(), study)
-  expect trace_report(study, placement_of([6, 6]), tangled(), verdict) == """
+  expect case_report(study, placement_of([6, 6]), tangled(), verdict) == """
     Placement 6,6 is rejected in gas from 500 K to 500 K.
     Hottest state: 800.0 K, in gas at 500.0 K. The limit is 700 K.
     Mean yield: 1.000 in the least productive states, 9.000 in the most.
@@ -117,7 +117,7 @@ test "trace gives each loop a line, and lists its states but not its turning poi
   study.gas.high_temperature_k = 500.0
   verdict = verdicts.judge(looped(), study)
   expect not looped().survives_any_cooling()
-  expect trace_report(study, placement_of([6, 6]), looped(), verdict) == """
+  expect case_report(study, placement_of([6, 6]), looped(), verdict) == """
     Placement 6,6 is rejected in gas from 500 K to 500 K.
     Hottest state: 900.0 K, in gas at 500.0 K. The limit is 700 K.
     Mean yield: 1.000 in the least productive states, 8.000 in the most.
