@@ -75,15 +75,23 @@ pub fn of(portions: [Int], metal: Metal) -> Placement {
   claim if (Placement { portions }).spends(metal) { succeeds }
 
   if portions.any(count => count < 0) { fail Misfit.not_counts }
-  if portions.size != metal.layers { fail Misfit.wrong_layers(portions.size, metal.layers) }
-  if portions.sum(count => i128(count)) != metal.portions {
-    fail Misfit.wrong_total(metal.portions)
-  }
+  check_layer_count(portions, metal)
+  if not is_whole_budget(portions, metal) { fail Misfit.wrong_total(metal.portions) }
+  check_capacity(portions, metal)
+  Placement { portions }
+}
 
+fn check_layer_count(portions: [Int], metal: Metal) {
+  if portions.size != metal.layers { fail Misfit.wrong_layers(portions.size, metal.layers) }
+}
+
+fn check_capacity(portions: [Int], metal: Metal) {
   capacity = metal.layer_capacity()
   if portions.any(count => count > capacity) { fail Misfit.overloaded(capacity) }
+}
 
-  Placement { portions }
+fn is_whole_budget(portions: [Int], metal: Metal) -> Bool {
+  portions.sum(count => i128(count)) == metal.portions
 }
 
 // A layer's part of the metal, in hundredths of a percent, so that sums and halves are exact.
@@ -143,11 +151,16 @@ fn of_shares(shares: [Share], metal: Metal) -> Placement {
   if shares.sum(share => i128(share)) != whole_share { fail Misfit.not_100_percent }
 
   portions = shares.map(share => metal.portions.mul_div(share, whole_share, :half_up) else never)
-  of(portions, metal) catch Misfit.wrong_total(wanted) {
-    capacity = metal.layer_capacity()
-    if portions.any(count => count > capacity) { fail Misfit.overloaded(capacity) }
-    fail Misfit.wrong_rounded_total(portions, wanted)
+  check_layer_count(portions, metal)
+
+  // This is the other way round from `of`. The shares add up, so a wrong total only comes from
+  // rounding them, and it's reported last.
+  check_capacity(portions, metal)
+  if not is_whole_budget(portions, metal) {
+    fail Misfit.wrong_rounded_total(portions, metal.portions)
   }
+
+  Placement { portions }
 }
 
 const max_banded_layers = 200
